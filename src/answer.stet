@@ -1,0 +1,35 @@
+// What a call tells its caller. Volumes are compared by this alone, so nothing here may hold a
+// block number or a Node.
+import ./call { ByteCount, Name }
+import ./file_system { Refusal, written_byte }
+
+pub type Answer =
+  | ok
+  | refused(Refusal)
+  | wrote(ByteCount)
+  | file(size: ByteCount, name_count: u8)
+  | directory
+  | contents(List<u8>)
+  | listing(List<Name>)  // in alphabetical order
+
+Answer is Shown {
+  fn text(self) -> Text {
+    match self {
+      :ok => "ok"
+      :refused(reason) => "error {reason.name}"
+      :wrote(count) => "wrote {count}"
+      :file(size, name_count) => "file, size {size}, links {name_count}"
+      :directory => "directory"
+      :contents(bytes) => "[{bytes.chunks_by(byte => byte).map(run => run_text(run)).join(", ")}]"
+      :listing(names) => "[{names.map(name => name.name).join(", ")}]"
+    }
+  }
+}
+
+fn run_text(run: [u8]) -> Text {
+  match run[0] {
+    file_system.written_byte => "{run.size} data"
+    0 => "{run.size} zero"
+    else => panic("no call stores any other byte")
+  }
+}

@@ -1,0 +1,25 @@
+// The options, which either design can be run with.
+
+// What rename does when the new name is taken.
+pub type RenameRule =
+  | replace  // It replaces a file with a file, or an empty directory with a directory.
+  | files    // It only replaces files.
+  | refuse
+
+// What happens when the open file is about to lose its last name, to unlink or to rename.
+pub type UnlinkRule =
+  | keep    // The file lives on until it's closed.
+  | revoke  // The file is freed at once, and its handle goes stale.
+  | refuse
+
+// What a write does when it doesn't all fit.
+pub type FullRule =
+  | short   // It writes what fits, and says how much that was.
+  | spill   // It writes what fits, and fails.
+  | refuse  // It writes nothing, and fails.
+
+pub data Rules {
+  rename: RenameRule = :replace,
+  unlink: UnlinkRule = :keep,
+  full: FullRule = :short,
+}
