@@ -7,9 +7,7 @@ pub const disk_blocks = 16
 pub type Block = [u8; block_size]
 pub const zero_block: Block = [0; block_size]
 
-// Block 0 always holds a fixed structure, so both designs use its number to mean "no block".
 pub type BlockNumber = u8
-pub const no_block: BlockNumber = 0
 
 // The position of a byte on the disk. Every u8 is one.
 pub type Address = u8

@@ -8,7 +8,7 @@
 //
 // A directory is one block of 2-byte entries: a letter, or 0 if it's free, and a record's number.
 import ./call { ByteCount, Name }
-import ./disk { Address, BlockNumber, Disk, block_size, blocks_for, no_block, start_of, zero_block }
+import ./disk { Address, BlockNumber, Disk, block_size, blocks_for, start_of, zero_block }
 import ./file_system { Capacity, FileSystem, Kind, Node, Refusal, root, written_byte }
 
 const record_count_at: Address = 0
@@ -20,6 +20,7 @@ const record_size = 8
 const pointers_per_record = 5
 const largest_file: ByteCount = pointers_per_record * block_size
 
+const no_block: BlockNumber = 0
 const root_block: BlockNumber = 5
 const first_data_block: BlockNumber = 6
 const entry_size = 2
