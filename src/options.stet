@@ -23,3 +23,9 @@ pub data Rules {
   unlink: UnlinkRule = :keep,
   full: FullRule = :short,
 }
+
+// Where a file's details are kept.
+pub type Design = entries | records
+
+// One side of a comparison.
+pub data Setup { design: Design, rules: Rules = Rules {} }

@@ -1,0 +1,24 @@
+// A mounted file system of either design.
+import ./answer { Answer }
+import ./call { Call }
+import ./entries { Entries }
+import ./file_system { Capacity, FileSystem }
+import ./mount { Mount }
+import ./options { Setup }
+import ./records { Records }
+
+pub type Volume = entries(Mount<Entries>) | records(Mount<Records>)
+
+pub fn Volume.blank(setup: Setup, capacity: Capacity) -> Volume {
+  match setup.design {
+    :entries => :entries(Mount { files: Entries.blank(capacity), rules: setup.rules })
+    :records => :records(Mount { files: Records.blank(capacity), rules: setup.rules })
+  }
+}
+
+pub fn Volume.perform(edit self, call: Call) -> Answer {
+  match edit self {
+    :entries(mount) => mount.perform(call)
+    :records(mount) => mount.perform(call)
+  }
+}
