@@ -140,6 +140,54 @@ pub Entries is FileSystem {
       @disk.blocks[last][size % block_size..].fill(0)
     }
   }
+
+  fn canonical(self, open: Node?) -> (Entries, Node?) {
+    var packer = Packer { packed: Entries { disk: Disk {} }, open }
+    packer.packed.disk.byte(volume_end_at) = @disk.byte(volume_end_at)
+    _ = packer.add(self, root)
+    (packer.packed, packer.packed_open)
+  }
+}
+
+// Copies a tree to an empty disk, depth first and in alphabetical order, and gives each chain the
+// next run of blocks.
+data Packer {
+  packed: Entries,
+  open: Node?,
+  packed_open: Node? = none,
+  next_block: BlockNumber = root_block,
+}
+
+const letters_in_order: List<u8> = Name.all.map(name => name.letter) + [hidden_letter]
+
+// Returns the start of the node's new chain.
+fn Packer.add(edit self, source: Entries, node: Node) -> BlockNumber {
+  is_file = source.kind(node) == :file
+  first = @next_block
+  var block = source.first_block(node)
+  if block == end_of_chain { return end_of_chain }
+  while block != end_of_chain {
+    if is_file { @packed.disk.blocks[@next_block] = source.disk.blocks[block] }
+    block = source.next_block(block)
+    @packed.disk.byte(@next_block) = if block == end_of_chain { block } else { @next_block + 1 }
+    @next_block += 1
+  }
+
+  if not is_file { @add_entries(source, node, start_of(first)) }
+  first
+}
+
+// The directory keeps all of its blocks, even empty ones, since they count against the free space.
+fn Packer.add_entries(edit self, source: Entries, directory: Node, start: Address) {
+  var new_entry = start
+  for letter in letters_in_order {
+    entry = source.find_entry(directory, each => each == letter) else continue
+    first_block = @add(source, entry)
+    @packed.store_entry(new_entry, source.load_entry(entry))
+    @packed.field(new_entry, :first_block) = first_block
+    if @open == entry { @packed_open = new_entry }
+    new_entry += entry_size
+  }
 }
 
 fn field_at(entry: Node, field: Field) -> Address { entry + u8(Int(field)) }

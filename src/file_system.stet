@@ -62,4 +62,8 @@ pub trait FileSystem {
   // Writes as many of the bytes as fit, and returns how many that was.
   append(edit self, file: Node, count: ByteCount) -> ByteCount
   resize(edit self, file: Node, size: ByteCount) fails Refusal
+
+  // Returns a copy that's laid out in one fixed order, with all that's free zeroed, and where the
+  // open file is in it. So file systems that only differ in where things were put become equal.
+  canonical(self, open: Node?) -> (Self, Node?)
 }

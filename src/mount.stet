@@ -16,6 +16,12 @@ pub fn Mount.perform(edit self, call: Call) -> Answer {
   @attempt(call) catch reason { :refused(reason) }
 }
 
+pub fn Mount.canonical(self) -> Mount<F> {
+  open: Node? = if @handle is :open(file) { file } else { none }
+  (files, moved) = @files.canonical(open)
+  Mount { files, rules: @rules, handle: if moved is some(file) { :open(file) } else { @handle } }
+}
+
 fn Mount.attempt(edit self, call: Call) -> Answer {
   match call {
     :create(path) => @make(path, :file)

@@ -132,6 +132,72 @@ pub Records is FileSystem {
 
     @field(file, :size) = size
   }
+
+  fn canonical(self, open: Node?) -> (Records, Node?) {
+    var packer = Packer { packed: Records { disk: Disk {} } }
+    packer.packed.disk.blocks[0] = @disk.blocks[0]
+    _ = packer.add(self, root)
+
+    // An open file that has lost its names isn't in the tree, so it comes last.
+    packed_open: Node? = if open is some(file) { packer.add(self, file) } else { none }
+    in_use = (1 << Int(packer.next_block)) - (1 << Int(first_data_block))
+    packer.packed.disk.blocks[0].store_le16(bitmap_at, u16(in_use))
+    (packer.packed, packed_open)
+  }
+}
+
+// Copies a tree to an empty disk, depth first and in alphabetical order, and numbers the records
+// and the blocks as it meets them.
+data Packer {
+  packed: Records,
+  new_nodes: [Node?; 8] = [none; 8],
+  next_node: Node = root,
+  next_block: BlockNumber = root_block,
+}
+
+// Returns the node's new number. A file with several names is only copied once.
+fn Packer.add(edit self, source: Records, node: Node) -> Node {
+  if @new_nodes[node] is some(known) { return known }
+  new_node = @next_node
+  @next_node += 1
+  @new_nodes[node] = new_node
+  for field in [Field.kind, :name_count, :size] {
+    @packed.field(new_node, field) = source.field(node, field)
+  }
+
+  if source.kind(node) == :directory {
+    @add_entries(source, node, new_node)
+  } else {
+    @add_blocks(source, node, new_node)
+  }
+
+  new_node
+}
+
+fn Packer.add_entries(edit self, source: Records, directory: Node, new_node: Node) {
+  var entry = start_of(@take_block(new_node, 0))
+  for name in Name.all {
+    child = @add(source, source.find(directory, name) else continue)
+    @packed.disk.byte(entry) = name.letter
+    @packed.disk.byte(entry + 1) = child
+    entry += entry_size
+  }
+}
+
+fn Packer.add_blocks(edit self, source: Records, file: Node, new_node: Node) {
+  for index in 0..pointers_per_record {
+    block = source.pointer(file, index)
+    if block == no_block { continue }
+    new_block = @take_block(new_node, index)
+    @packed.disk.blocks[new_block] = source.disk.blocks[block]
+  }
+}
+
+fn Packer.take_block(edit self, new_node: Node, index: Int) -> BlockNumber {
+  block = @next_block
+  @next_block += 1
+  @packed.pointer(new_node, index) = block
+  block
 }
 
 fn field_at(node: Node, field: Field) -> Address {

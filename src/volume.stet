@@ -22,3 +22,12 @@ pub fn Volume.perform(edit self, call: Call) -> Answer {
     :records(mount) => mount.perform(call)
   }
 }
+
+// Returns the one volume that stands for all those that only differ from this one in where things
+// were put.
+pub fn Volume.canonical(self) -> Volume {
+  match self {
+    :entries(mount) => :entries(mount.canonical())
+    :records(mount) => :records(mount.canonical())
+  }
+}

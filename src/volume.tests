@@ -1,7 +1,50 @@
 import ./model { Model }
-import ./scripts { random_calls }
+import ./options { Design }
+import ./scripts { calls_in, random_calls }
 
 test "a volume answers as the model does" (setup: Setup, capacity: Capacity, seed: u64) {
   var volume = Volume.blank(setup, capacity), model = Model { setup, capacity }
   for call in random_calls(seed, 400) { expect volume.perform(call) == model.perform(call) }
+}
+
+test "the canonical form changes no answer" (setup: Setup, capacity: Capacity, seed: u64) {
+  var plain = Volume.blank(setup, capacity), canonical = copy plain
+  expect plain.canonical() == plain
+  for call in random_calls(seed, 400) {
+    expect canonical.perform(call) == plain.perform(call)
+    canonical = canonical.canonical()
+    expect canonical == plain.canonical()
+  }
+}
+
+test "canonical forms are equal just when their models are" (
+  setup: Setup,
+  capacity: Capacity,
+  seed: u64,
+) {
+  var volume = Volume.blank(setup, capacity), model = Model { setup, capacity }
+  var models = Map<Volume, Model>(), forms = Map<Model, Volume>()
+  for call in random_calls(seed, 400) {
+    _ = volume.perform(call)
+    _ = model.perform(call)
+    form = volume.canonical()
+    expect models.get_or_insert(form, model) == model
+    expect forms.get_or_insert(model, form) == form
+  }
+}
+
+fn after(design: Design, script: Str) -> Volume {
+  var volume = Volume.blank(Setup { design }, Capacity { blocks: 4, records: 4 })
+  for call in calls_in(script) { _ = volume.perform(call) }
+  volume
+}
+
+test "the same files, made in another order, have one canonical form" (design: Design) {
+  first = after(design, "mkdir a; create a/b; create b; append a/b 20; append b 8; open b")
+  second = after(
+    design,
+    "create c; append c 40; truncate c 8; open c; mkdir a; rename c b; create a/b; append a/b 20",
+  )
+  expect first != second
+  expect first.canonical() == second.canonical()
 }
