@@ -90,7 +90,13 @@ Call is Shown {
   }
 }
 
-// Reads a call as it's printed, such as "rename a b/c".
+pub Call is FromText {
+  misfit = "must be a call in quotes, such as 'rename a b/c'"
+
+  fn read(text: Str) -> Call? { Call.parse(text) }
+}
+
+// Reads a call as it's printed.
 pub fn Call.parse(text: Str) -> Call? {
   match text.words().list() {
     ["create", path] => :create(try parse_path(path))

@@ -29,3 +29,31 @@ pub type Design = entries | records
 
 // One side of a comparison.
 pub data Setup { design: Design, rules: Rules = Rules {} }
+
+Setup is Shown {
+  fn text(self) -> Text {
+    rules = @rules
+    "{@design.name},rename={rules.rename.name},unlink={rules.unlink.name},full={rules.full.name}"
+  }
+}
+
+pub Setup is FromText {
+  misfit = "must be entries or records, and then any of ,rename=RULE ,unlink=RULE and ,full=RULE"
+
+  fn read(text: Str) -> Setup? {
+    parts = text.split(',').list()
+    var rules = Rules {}, given = Set<Text>()
+    for part in parts[1..] {
+      (option, some(rule)) = part.cut('=') else return none
+      if not given.add(option) { return none }
+      match option {
+        "rename" => rules.rename = try RenameRule.from_name(rule)
+        "unlink" => rules.unlink = try UnlinkRule.from_name(rule)
+        "full" => rules.full = try FullRule.from_name(rule)
+        else => return none
+      }
+    }
+
+    Setup { design: try Design.from_name(parts[0]), rules }
+  }
+}

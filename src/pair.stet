@@ -1,0 +1,27 @@
+// The two volumes that are being compared, which get the same calls.
+import ./answer { Answer }
+import ./call { Call }
+import ./file_system { Capacity }
+import ./options { Setup }
+import ./volume { Volume }
+
+pub data Pair { left: Volume, right: Volume }
+
+// A call, and what each side answered.
+pub data Step { call: Call, left: Answer, right: Answer }
+
+pub fn Pair.blank(left: Setup, right: Setup, capacity: Capacity) -> Pair {
+  Pair { left: Volume.blank(left, capacity), right: Volume.blank(right, capacity) }
+}
+
+pub fn Pair.perform(edit self, call: Call) -> Step {
+  Step { call, left: @left.perform(call), right: @right.perform(call) }
+}
+
+pub fn Pair.replay(edit self, calls: [Call]) -> List<Step> {
+  var steps = List<Step>()
+  for call in calls { steps.push(@perform(call)) }
+  steps
+}
+
+pub fn Step.is_agreed(self) -> Bool { @left == @right }
