@@ -4,6 +4,7 @@ import ./answer { Answer }
 import ./call { ByteCount, Call, FilePath, Name }
 import ./file_system { FileSystem, Kind, Node, Refusal, root }
 import ./options { Rules }
+import ./situation { Operand, Situation }
 
 pub type Handle = closed | stale | open(Node)
 
@@ -20,6 +21,58 @@ pub fn Mount.canonical(self) -> Mount<F> {
   open: Node? = if @handle is :open(file) { file } else { none }
   (files, moved) = @files.canonical(open)
   Mount { files, rules: @rules, handle: if moved is some(file) { :open(file) } else { @handle } }
+}
+
+// Says what a call would act on.
+pub fn Mount.situation(self, call: Call) -> Situation {
+  verb = call.verb()
+  match call {
+    :unlink(path) | :rmdir(path) => Situation { verb, subject: @removed_operand(path) }
+    :rename(from, to) => {
+      is_same = @node_at(from) is some(node) and @node_at(to) == node
+      target = if is_same { :itself } else { @removed_operand(to) }
+      Situation { verb, subject: @operand(from), target }
+    }
+    :link(from, to) => Situation { verb, subject: @operand(from), target: @operand(to) }
+    :create(path) | :mkdir(path) | :append(path, _) | :truncate(path, _) => {
+      Situation { verb, subject: @operand(path) }
+    }
+    :stat(path) | :cat(path) | :open(path) | :list(some(path)) => {
+      Situation { verb, subject: @operand(path) }
+    }
+    :list(none) => Situation { verb, subject: :directory }
+    :read | :write(_) | :close => Situation { verb, subject: @handle_operand() }
+  }
+}
+
+fn Mount.node_at(self, path: FilePath) -> Node? {
+  @locate(path).node catch _ { none }
+}
+
+fn Mount.operand(self, path: FilePath) -> Operand {
+  place = @locate(path) catch _ { return :bad_path }
+  node = place.node else return :new_name
+  if @files.kind(node) == :file { :file } else { :directory }
+}
+
+// More matters about something that's to lose its name.
+fn Mount.removed_operand(self, path: FilePath) -> Operand {
+  node = @node_at(path) else return @operand(path)
+  if @files.kind(node) == :file {
+    return if @handle == :open(node) { :open_file } else { :file }
+  }
+
+  // This goes by the names that a caller could list, which are the same in both designs.
+  has_names = Name.all.any(name => @files.find(node, name) is not none)
+  if has_names { :directory_with_names } else { :empty_directory }
+}
+
+fn Mount.handle_operand(self) -> Operand {
+  match @handle {
+    :closed => :no_file
+    :open(file) if @files.name_count(file) > 0 => :open_file
+    :open(_) | :stale => :unlinked_file
+  }
 }
 
 fn Mount.attempt(edit self, call: Call) -> Answer {

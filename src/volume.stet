@@ -6,6 +6,7 @@ import ./file_system { Capacity, FileSystem }
 import ./mount { Mount }
 import ./options { Setup }
 import ./records { Records }
+import ./situation { Situation }
 
 pub type Volume = entries(Mount<Entries>) | records(Mount<Records>)
 
@@ -20,6 +21,13 @@ pub fn Volume.perform(edit self, call: Call) -> Answer {
   match edit self {
     :entries(mount) => mount.perform(call)
     :records(mount) => mount.perform(call)
+  }
+}
+
+pub fn Volume.situation(self, call: Call) -> Situation {
+  match self {
+    :entries(mount) => mount.situation(call)
+    :records(mount) => mount.situation(call)
   }
 }
 

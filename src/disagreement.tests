@@ -1,0 +1,51 @@
+import ./file_system { Capacity }
+import ./options { Setup }
+import ./scripts { calls_in, random_calls }
+
+// Returns what a script shows about entries, with these options, against plain records.
+fn shown(options: Str, script: Str) -> Text? {
+  left = try Setup.read("entries{options}")
+  blank = Pair.blank(left, Setup { design: :records }, Capacity { blocks: 2, records: 4 })
+  found = (try Example.by_running(blank, calls_in(script))).disagreement
+  "{found.situation}: {found.left} | {found.right}"
+}
+
+test "only a sequence whose last call is the first to differ is an example" {
+  expect shown("", "create a; link a b") is not none
+  expect shown("", "create a; stat a") is none
+  expect shown("", "create a; link a b; stat b") is none
+}
+
+test "names and sizes don't make a disagreement a different one" {
+  expect shown("", "create a; truncate a 33") is some(first)
+    and shown("", "mkdir b; create b/c; truncate b/c 80") == first
+}
+
+test "a disagreement says what the call acted on, and how each side took it" {
+  expect shown(",rename=refuse", "create a; rename a a")
+    == "rename of a file to itself: refused(exists) | done"
+  expect shown(",rename=files", "create a; mkdir b; create b/a; rename a b")
+    == "rename of a file to a directory that isn't empty: refused(exists) | refused(is_directory)"
+  expect shown(",unlink=refuse", "create a; create b; open b; rename a b")
+    == "rename of a file to an open file: refused(busy) | done"
+  expect shown(",unlink=revoke", "create a; open a; unlink a; write 40")
+    == "write of an open file that has lost its name: refused(stale) | short_write"
+  expect shown(",full=refuse", "create a; open a; write 40")
+    == "write of an open file: refused(no_space) | short_write"
+  expect shown("", "mkdir a; create a/a; open a/a; unlink a/a; rmdir a")
+    == "rmdir of an empty directory: refused(not_empty) | done"
+}
+
+test "sides that have agreed so far tell the same situation" (
+  left: Setup,
+  right: Setup,
+  capacity: Capacity,
+  seed: u64,
+) {
+  var pair = Pair.blank(left, right, capacity)
+  for call in random_calls(seed, 400) {
+    expect pair.left.situation(call) == pair.right.situation(call)
+    var next = pair
+    if next.perform(call).is_agreed() { pair = next }
+  }
+}
