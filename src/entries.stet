@@ -47,6 +47,8 @@ pub Entries is FileSystem {
     entries
   }
 
+  fn volume_end(self) -> u8 { @disk.byte(volume_end_at) }
+
   fn find(self, directory: Node, name: Name) -> Node? {
     @find_entry(directory, letter => letter == name.letter)
   }
@@ -143,7 +145,7 @@ pub Entries is FileSystem {
 
   fn canonical(self, open: Node?) -> (Entries, Node?) {
     var packer = Packer { packed: Entries { disk: Disk {} }, open }
-    packer.packed.disk.byte(volume_end_at) = @disk.byte(volume_end_at)
+    packer.packed.disk.byte(volume_end_at) = @volume_end()
     _ = packer.add(self, root)
     (packer.packed, packer.packed_open)
   }
@@ -239,7 +241,7 @@ fn Entries.free_entry(self, directory: Node) -> Node? {
 // Returns the first of the new entries.
 fn Entries.grow_directory(edit self, directory: Node) -> Node { start_of(@add_block(directory)) }
 
-fn Entries.data_table(self) -> [u8] { @disk.blocks[0][first_data_block..@disk.byte(volume_end_at)] }
+fn Entries.data_table(self) -> [u8] { @disk.blocks[0][first_data_block..@volume_end()] }
 
 fn Entries.free_block_count(self) -> Int { @data_table().count(next => next == free_block) }
 

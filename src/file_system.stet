@@ -39,6 +39,9 @@ pub trait FileSystem {
 
   blank(capacity: Capacity) -> Self
 
+  // No block from this one on is ever touched.
+  volume_end(self) -> u8
+
   find(self, directory: Node, name: Name) -> Node?
   is_empty(self, directory: Node) -> Bool
   kind(self, node: Node) -> Kind

@@ -47,6 +47,8 @@ pub Records is FileSystem {
     records
   }
 
+  fn volume_end(self) -> u8 { @disk.byte(volume_end_at) }
+
   fn find(self, directory: Node, name: Name) -> Node? {
     @disk.byte(try @find_entry(directory, name.letter) + 1)
   }
@@ -242,7 +244,7 @@ fn Records.blocks_in_use(self) -> u16 { @disk.blocks[0].load_le16(bitmap_at) }
 fn Records.allocate(edit self) -> BlockNumber? {
   in_use = @blocks_in_use()
   block = first_data_block + u8((~in_use >> first_data_block).trailing_zeros())
-  if block >= @disk.byte(volume_end_at) { return none }
+  if block >= @volume_end() { return none }
   @disk.blocks[0].store_le16(bitmap_at, in_use | (1 << block))
   @disk.blocks[block] = zero_block
   block

@@ -1,9 +1,10 @@
 // A mounted file system of either design.
 import ./answer { Answer }
 import ./call { Call }
+import ./disk { Block }
 import ./entries { Entries }
 import ./file_system { Capacity, FileSystem }
-import ./mount { Mount }
+import ./mount { Handle, Mount }
 import ./options { Setup }
 import ./records { Records }
 import ./situation { Situation }
@@ -37,5 +38,20 @@ pub fn Volume.canonical(self) -> Volume {
   match self {
     :entries(mount) => :entries(mount.canonical())
     :records(mount) => :records(mount.canonical())
+  }
+}
+
+// These blocks and the handle are all that calls can change.
+pub fn Volume.blocks(self) -> edit [Block] {
+  match edit self {
+    :entries(mount) => mount.files.disk.blocks[..mount.files.volume_end()]
+    :records(mount) => mount.files.disk.blocks[..mount.files.volume_end()]
+  }
+}
+
+pub fn Volume.handle(self) -> edit Handle {
+  match edit self {
+    :entries(mount) => mount.handle
+    :records(mount) => mount.handle
   }
 }
