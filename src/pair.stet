@@ -24,4 +24,6 @@ pub fn Pair.replay(edit self, calls: [Call]) -> List<Step> {
   steps
 }
 
+pub fn Pair.canonical(self) -> Pair { Pair { left: @left.canonical(), right: @right.canonical() } }
+
 pub fn Step.is_agreed(self) -> Bool { @left == @right }

@@ -1,0 +1,129 @@
+import ./alphabet { calls_over }
+import ./call { Verb }
+import ./file_system { Capacity }
+import ./model { Model }
+import ./options { Setup }
+import ./scripts { calls_in }
+
+fn searched(blank: Pair, alphabet: [Call], depth: Int) -> Search {
+  var search = Search.new(blank, alphabet)
+  while search.depth < depth and not search.is_exhausted() { search.deepen() }
+  search
+}
+
+// Returns the length of the example for each disagreement.
+fn lengths(search: Search) -> Map<Disagreement, Int> {
+  examples = search.examples()
+  by_disagreement = Map.of(examples, example => (example.disagreement, example.steps().size))
+  expect by_disagreement.size == examples.size
+  by_disagreement
+}
+
+// Tries every sequence, one by one, with no canonical form and no memory of what it has seen.
+fn try_all(
+  pair: Pair,
+  alphabet: [Call],
+  length: Int,
+  depth: Int,
+  edit shortest: Map<Disagreement, Int>,
+) {
+  if length > depth { return }
+  for call in alphabet {
+    var next = pair
+    step = next.perform(call)
+    if step.left == step.right {
+      try_all(next, alphabet, length + 1, depth, edit shortest)
+    } else {
+      edit known = shortest.get_or_insert(Disagreement.of(pair, step), length)
+      known = min(known, length)
+    }
+  }
+}
+
+test "trying every sequence finds nothing more, and nothing shorter" (
+  left: Setup,
+  right: Setup,
+  capacity: Capacity,
+) {
+  blank = Pair.blank(left, right, capacity)
+  alphabet = calls_over(1, Verb.all)
+  var shortest = Map<Disagreement, Int>()
+  try_all(blank, alphabet, 1, 3, edit shortest)
+  expect lengths(searched(blank, alphabet, 3)) == shortest
+}
+
+data ModelFindings { shortest: Map<Disagreement, Int>, expanded: Int }
+
+// A plain breadth-first search of the models, which know nothing of block numbers. The real volumes
+// are only used to name a disagreement that the models have had.
+fn search_models(left: Model, right: Model, alphabet: [Call], depth: Int) -> ModelFindings {
+  blank = Pair.blank(left.setup, right.setup, left.capacity)
+  var findings = ModelFindings { shortest: Map(), expanded: 0 }, seen = Set.of([(left, right)])
+  var level: List<(Model, Model, List<Call>)> = [(left, right, [])]
+  for length in 1..=depth {
+    findings.expanded += level.size
+    for (left_before, right_before, calls) in replace(edit level, []) {
+      for call in alphabet {
+        var left_after = left_before, right_after = right_before
+        if left_after.perform(call) != right_after.perform(call) {
+          example = Example.by_running(blank, calls + [call]) else panic("only the models differ")
+          _ = findings.shortest.get_or_insert(example.disagreement, length)
+        } else if seen.add((left_after, right_after)) {
+          level.push((left_after, right_after, calls + [call]))
+        }
+      }
+    }
+  }
+
+  findings
+}
+
+fn expect_as_models(left: Setup, right: Setup, capacity: Capacity, alphabet: [Call], depth: Int) {
+  search = searched(Pair.blank(left, right, capacity), alphabet, depth)
+  expected = search_models(
+    Model { setup: left, capacity },
+    Model { setup: right, capacity },
+    alphabet,
+    depth,
+  )
+  expect lengths(search) == expected.shortest
+  expect search.expanded == expected.expanded
+}
+
+test "it finds the same states and disagreements as a search of the models" (
+  left: Setup,
+  right: Setup,
+  capacity: Capacity,
+) {
+  expect_as_models(left, right, capacity, calls_over(2, Verb.all), 4)
+}
+
+test "a small world is searched to its end, as the models' is" {
+  set_time_limit(120s)
+  left = Setup.read(each("entries", "entries,rename=files,unlink=revoke,full=spill", "records"))
+    else panic("a bad setup")
+  right = Setup.read(each("records", "records,full=refuse")) else panic("a bad setup")
+  capacity = Capacity { blocks: 2, records: 2 }
+  alphabet = calls_over(2, Verb.all)
+  expect searched(Pair.blank(left, right, capacity), alphabet, 99).is_exhausted()
+  expect_as_models(left, right, capacity, alphabet, 99)
+}
+
+// The two sides get the same files in opposite orders, and one is left with old bytes in a free
+// block.
+test "volumes that only differ in where things were put never disagree" (setup: Setup) {
+  var start = Pair.blank(setup, setup, Capacity { blocks: 4, records: 4 })
+  for call in calls_in("create a; append a 8; create b; append b 20") {
+    _ = start.left.perform(call)
+  }
+
+  for call in calls_in("create b; append b 60; truncate b 20; create a; append a 8") {
+    _ = start.right.perform(call)
+  }
+
+  expect start.left != start.right
+  var shortest = Map<Disagreement, Int>()
+  try_all(start, calls_over(2, Verb.all), 1, 2, edit shortest)
+  expect shortest.is_empty()
+  expect searched(start, calls_over(2, Verb.all), 4).examples().is_empty()
+}
