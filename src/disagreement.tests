@@ -23,17 +23,17 @@ test "names and sizes don't make a disagreement a different one" {
 
 test "a disagreement says what the call acted on, and how each side took it" {
   expect shown(",rename=refuse", "create a; rename a a")
-    == "rename of a file to itself: refused(exists) | done"
+    == "rename from a file to itself: refused(exists) | done"
   expect shown(",rename=files", "create a; mkdir b; create b/a; rename a b")
-    == "rename of a file to a directory that isn't empty: refused(exists) | refused(is_directory)"
+    == "rename from a file to a directory that isn't empty: refused(exists) | refused(is_directory)"
   expect shown(",unlink=refuse", "create a; create b; open b; rename a b")
-    == "rename of a file to an open file: refused(busy) | done"
+    == "rename from a file to an open file: refused(busy) | done"
   expect shown(",unlink=revoke", "create a; open a; unlink a; write 40")
-    == "write of an open file that has lost its name: refused(stale) | short_write"
+    == "write on an open file that has lost its name: refused(stale) | short_write"
   expect shown(",full=refuse", "create a; open a; write 40")
-    == "write of an open file: refused(no_space) | short_write"
+    == "write on an open file: refused(no_space) | short_write"
   expect shown("", "mkdir a; create a/a; open a/a; unlink a/a; rmdir a")
-    == "rmdir of an empty directory: refused(not_empty) | done"
+    == "rmdir on an empty directory: refused(not_empty) | done"
 }
 
 test "sides that have agreed so far tell the same situation" (

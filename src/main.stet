@@ -1,17 +1,19 @@
+// fsdiff [OPTIONS] search
 // fsdiff [OPTIONS] replay CALL...
 //
 // Makes the same calls on two small file systems, and shows where their answers differ.
 import cli
 import io
-import ./call { Call }
+import ./alphabet { NameCount, calls_over }
+import ./call { Call, Verb }
 import ./file_system { Capacity, DataBlocks, RecordCount }
 import ./options { Setup }
 import ./pair { Pair }
-import ./report
+import ./report { Scope }
+import ./search { Search }
 
-// Shows where two small file systems disagree. A SETUP is a design, entries or records, and then
-// any of ",rename=replace|files|refuse", ",unlink=keep|revoke|refuse" and
-// ",full=short|spill|refuse".
+// Shows where two small file systems disagree. A SETUP is entries or records, and then any of
+// ,rename=replace|files|refuse ,unlink=keep|revoke|refuse ,full=short|spill|refuse
 data Arguments {
   left: Setup = Setup { design: :entries },   // one file system
   right: Setup = Setup { design: :records },  // the other
@@ -25,15 +27,38 @@ Arguments is cli.Cli {
 }
 
 type Command =
-  | replay(calls: Calls)  // make these calls on blank volumes, and print the answers
+  | search(SearchOptions)  // print a shortest example of each disagreement
+  | replay(calls: Calls)   // make these calls on blank volumes, and print the answers
 
+data SearchOptions {
+  depth: Depth = 7,      // the most calls in a sequence
+  names: NameCount = 3,  // how many of the names a, b, c and d to use
+  without: List<Verb>,   // leave out this kind of call
+}
+
+SearchOptions is cli.Cli { without as "--without CALL" }
+
+type Depth = Int where it >= 1
 type Calls = List<Call> where it.size > 0
 
 fn run(arguments: Arguments) -> Text {
   capacity = Capacity { blocks: arguments.blocks, records: arguments.records }
-  var pair = Pair.blank(arguments.left, arguments.right, capacity)
+  var blank = Pair.blank(arguments.left, arguments.right, capacity)
   match arguments.command {
-    :replay(calls) => pair.replay(calls).map(step => report.step_line(step)).join("")
+    :replay(calls) => blank.replay(calls).map(step => report.step_line(step)).join("")
+    :search(options) => {
+      scope = Scope {
+        left: arguments.left,
+        right: arguments.right,
+        capacity,
+        name_count: options.names,
+        verbs: Verb.all.filter(verb => not options.without.has(verb)),
+      }
+
+      var search = Search.new(blank, calls_over(scope.name_count, scope.verbs))
+      while search.depth < options.depth and not search.is_exhausted() { search.deepen() }
+      report.search_report(scope, search)
+    }
   }
 }
 

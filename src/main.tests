@@ -19,6 +19,56 @@ test "replay prints each answer, and goes on after a disagreement" with scenario
   })
 }
 
+test "search prints its scope, and the examples by topic" with scenarios {
+  expected = """
+    Left:   entries,rename=replace,unlink=refuse,full=short
+    Right:  records,rename=replace,unlink=keep,full=short
+    Free:   4 blocks of 16 bytes, and 4 records if the design has them
+    Names:  a b
+    Calls:  create mkdir unlink rmdir rename link stat cat list open read write close
+    Depth:  3, through 19 states. Longer sequences weren't tried.
+    Found:  2 distinct disagreements
+
+    1. Can a file have more than one name?
+
+      1.1 link from a file to a new name: left fails with unsupported, right succeeds
+          create a          ok
+          link a b          left: error unsupported | right: ok
+
+    2. What becomes of an open file that loses its last name?
+
+      2.1 unlink on an open file: left fails with busy, right succeeds
+          create a          ok
+          open a            ok
+          unlink a          left: error busy | right: ok
+
+    """
+  with_tool(() => {
+    scope = "--names 2 --depth 3 --without append --without truncate"
+    expect run_command("search --left entries,unlink=refuse {scope}")
+      == CommandResult { stdout: expected }
+  })
+}
+
+test "the depth is stated even if nothing is found" with scenarios {
+  with_tool(() => {
+    expect run_command("search --depth 1").stdout.ends_with(
+      "Depth:  1, through 1 state. Longer sequences weren't tried.\nFound:  0 distinct disagreements\n"
+    )
+  })
+}
+
+// The states are a blank volume, a closed file and an open one, and an open one that's unlinked.
+test "a search that runs out of states says so, and at which depth" with scenarios {
+  depth = each("4", "9223372036854775807")
+  with_tool(() => {
+    outcome = run_command(
+      "search --left records --names 1 --blocks 0 --records 1 --without truncate --depth {depth}"
+    )
+    expect outcome.stdout.contains("Depth:  4, through 4 states. No new state was left,")
+  })
+}
+
 test "a wrong command line is refused" with scenarios {
   arguments = each(
     "replay",
@@ -26,6 +76,10 @@ test "a wrong command line is refused" with scenarios {
     "--left fat replay close",
     "--blocks 11 replay close",
     "--records 8 replay close",
+    "search --depth 0",
+    "search --names 0",
+    "search --names 5",
+    "search --without chmod",
   )
   with_tool(() => {
     outcome = run_command(arguments)

@@ -1,7 +1,88 @@
 // The text that the command prints.
+import ./alphabet { NameCount }
+import ./call { Name, Verb }
+import ./disagreement { Disagreement, Example, Outcome }
+import ./disk { block_size }
+import ./file_system { Capacity }
+import ./options { Setup }
 import ./pair { Step }
+import ./search { Search }
+import ./topic { Topic }
 
 const call_width = 18
+
+// What was searched. A report repeats it, so that it can be passed on by itself.
+pub data Scope {
+  left: Setup,
+  right: Setup,
+  capacity: Capacity,
+  name_count: NameCount,
+  verbs: List<Verb>,
+}
+
+pub fn search_report(scope: Scope, search: Search) -> Text {
+  examples = search.examples()
+  count = examples.size.with_noun("distinct disagreement", "distinct disagreements")
+  "{scope_lines(scope)}{depth_line(search)}Found:  {count}\n{grouped(examples)}"
+}
+
+fn scope_lines(scope: Scope) -> Text {
+  blocks = Int(scope.capacity.blocks).with_noun("block", "blocks")
+  records = Int(scope.capacity.records).with_noun("record", "records")
+  """
+    Left:   {scope.left}
+    Right:  {scope.right}
+    Free:   {blocks} of {block_size} bytes, and {records} if the design has them
+    Names:  {Name.all[..scope.name_count].map(name => name.name).join(" ")}
+    Calls:  {scope.verbs.map(verb => verb.name).join(" ")}
+
+    """
+}
+
+fn depth_line(search: Search) -> Text {
+  states = search.expanded.with_noun("state", "states")
+  beyond = if search.is_exhausted() {
+    "No new state was left, so longer sequences show nothing more."
+  } else {
+    "Longer sequences weren't tried."
+  }
+
+  "Depth:  {search.depth}, through {states}. {beyond}\n"
+}
+
+fn grouped(examples: [Example]) -> Text {
+  var text = "", section = 0
+  for topic in Topic.all {
+    members = examples.filter(example => Topic.of(example.disagreement) == topic)
+    if members.is_empty() { continue }
+    section += 1
+    text.add("\n{section}. {topic.question}\n")
+    for index, example in members {
+      text.add("\n  {section}.{index + 1} {heading(example.disagreement)}\n")
+      for step in example.steps() { text.add("      {step_line(step)}") }
+    }
+  }
+
+  text
+}
+
+fn heading(disagreement: Disagreement) -> Text {
+  (left, right) = (disagreement.left, disagreement.right)
+  if left != right {
+    return "{disagreement.situation}: left {phrase(left)}, right {phrase(right)}"
+  }
+
+  difference = if left == :short_write { "write different parts" } else { "tell different things" }
+  "{disagreement.situation}: they {difference}"
+}
+
+fn phrase(outcome: Outcome) -> Text {
+  match outcome {
+    :done | :told => "succeeds"
+    :short_write => "writes part"
+    :refused(reason) => "fails with {reason.name}"
+  }
+}
 
 // Returns a line for a step, with one answer if the sides agree, and otherwise both.
 pub fn step_line(step: Step) -> Text {

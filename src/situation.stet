@@ -19,7 +19,7 @@ pub data Situation { verb: Verb, subject: Operand, target: Operand? = none }
 
 Situation is Shown {
   fn text(self) -> Text {
-    start = "{@verb.name} of {@subject.phrase}"
-    if @target is some(target) { "{start} to {target.phrase}" } else { start }
+    target = @target else return "{@verb.name} on {@subject.phrase}"
+    "{@verb.name} from {@subject.phrase} to {target.phrase}"
   }
 }
