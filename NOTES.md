@@ -5,8 +5,9 @@
   its last call is the first that the volumes answer differently. What follows from a difference
   that the caller has already seen would only bury the causes.
 - **When are two disagreements the same?** When the kind of call, what its paths named, and the two
-  kinds of answer are all the same. Names, sizes and bytes don't count. So if two causes end in the
-  same disagreement, only the one with the shorter sequence is shown.
+  kinds of answer are all the same. Names, sizes and bytes don't count, and nor does whether a file
+  is read or written by its path or by its handle. So if two causes end in the same disagreement,
+  only the one with the shorter sequence is shown.
 - **Is the order of a listing behavior?** We say no. Like a block number, it only says where
   something was put. No call tells the free space or a directory's size either.
 

@@ -21,6 +21,11 @@ test "names and sizes don't make a disagreement a different one" {
     and shown("", "mkdir b; create b/c; truncate b/c 80") == first
 }
 
+test "nor does reaching a file by its handle" {
+  expect shown(",full=refuse", "create a; append a 40") is some(first)
+    and shown(",full=refuse", "create a; open a; write 40") == first
+}
+
 test "a disagreement says what the call acted on, and how each side took it" {
   expect shown(",rename=refuse", "create a; rename a a")
     == "rename from a file to itself: refused(exists) | done"
@@ -29,9 +34,9 @@ test "a disagreement says what the call acted on, and how each side took it" {
   expect shown(",unlink=refuse", "create a; create b; open b; rename a b")
     == "rename from a file to an open file: refused(busy) | done"
   expect shown(",unlink=revoke", "create a; open a; unlink a; write 40")
-    == "write on an open file that has lost its name: refused(stale) | short_write"
+    == "write on a file: refused(stale) | short_write"
   expect shown(",full=refuse", "create a; open a; write 40")
-    == "write on an open file: refused(no_space) | short_write"
+    == "write on a file: refused(no_space) | short_write"
   expect shown("", "mkdir a; create a/a; open a/a; unlink a/a; rmdir a")
     == "rmdir on an empty directory: refused(not_empty) | done"
 }

@@ -34,14 +34,14 @@ pub fn Mount.situation(self, call: Call) -> Situation {
       Situation { verb, subject: @operand(from), target }
     }
     :link(from, to) => Situation { verb, subject: @operand(from), target: @operand(to) }
-    :create(path) | :mkdir(path) | :append(path, _) | :truncate(path, _) => {
-      Situation { verb, subject: @operand(path) }
-    }
-    :stat(path) | :cat(path) | :open(path) | :list(some(path)) => {
-      Situation { verb, subject: @operand(path) }
-    }
+    :create(path) | :mkdir(path) | :truncate(path, _) => Situation { verb, subject: @operand(path) }
+    :stat(path) | :open(path) | :list(some(path)) => Situation { verb, subject: @operand(path) }
     :list(none) => Situation { verb, subject: :directory }
-    :read | :write(_) | :close => Situation { verb, subject: @handle_operand() }
+
+    // Reaching a file by its path or by its handle raises the same questions.
+    :append(path, _) => Situation { verb: :write, subject: @operand(path) }
+    :cat(path) => Situation { verb: :read, subject: @operand(path) }
+    :read | :write(_) | :close => Situation { verb, subject: :file }
   }
 }
 
@@ -65,14 +65,6 @@ fn Mount.removed_operand(self, path: FilePath) -> Operand {
   // This goes by the names that a caller could list, which are the same in both designs.
   has_names = Name.all.any(name => @files.find(node, name) is not none)
   if has_names { :directory_with_names } else { :empty_directory }
-}
-
-fn Mount.handle_operand(self) -> Operand {
-  match @handle {
-    :closed => :no_file
-    :open(file) if @files.name_count(file) > 0 => :open_file
-    :open(_) | :stale => :unlinked_file
-  }
 }
 
 fn Mount.attempt(edit self, call: Call) -> Answer {

@@ -6,8 +6,6 @@ pub table Operand      | phrase: Str {
   new_name             | "a new name"
   file                 | "a file"
   open_file            | "an open file"
-  unlinked_file        | "an open file that has lost its name"
-  no_file              | "no file"
   directory            | "a directory"
   empty_directory      | "an empty directory"
   directory_with_names | "a directory that isn't empty"

@@ -20,7 +20,7 @@ pub fn Topic.of(disagreement: Disagreement) -> Topic {
   if has_refusal(disagreement, [:exists]) { return :replacing }
   if has_refusal(disagreement, [:busy, :stale, :not_empty]) { return :open_files }
   if has_refusal(disagreement, [:too_large]) { return :file_size }
-  if disagreement.situation.verb is :append | :write { return :full_writes }
+  if disagreement.situation.verb == :write { return :full_writes }
 
   // Files can only come to differ unnoticed if both sides failed a write.
   if disagreement.left == :told { return :failed_writes }
