@@ -12,6 +12,14 @@ pub type Answer =
   | contents(List<u8>)
   | listing(List<Name>)  // in alphabetical order
 
+// If this is false, the call left its volume as it was. A write that spills fails after its change.
+pub table Answer.may_follow_change(self) -> Bool {
+  :ok or :wrote(_)                            => true
+  :refused(:no_space) or :refused(:too_large) => true
+  :refused(_)                                 => false
+  :file(_, _) or :directory or :contents(_) or :listing(_) => false
+}
+
 Answer is Shown {
   fn text(self) -> Text {
     match self {

@@ -1,5 +1,6 @@
 // Explores call sequences breadth first. States are expanded in the order they were found, so the
 // first sequence that reaches a state or a disagreement is one of the shortest that do.
+import parallel
 import ./call { Call }
 import ./disagreement { Disagreement, Example }
 import ./pair { Pair }
@@ -7,6 +8,11 @@ import ./states { States }
 
 // A call, by its position in the alphabet, made in a state.
 data Move { state: u32, call: u16 }
+
+// What one state leads to that wasn't known when its batch began.
+data News { states: List<(Pair, Move)> = [], disagreements: List<(Disagreement, Move)> = [] }
+
+type BatchSize = Int where it >= 1
 
 pub type Search {
   blank: Pair,
@@ -28,25 +34,46 @@ pub fn Search.new(blank: Pair, alphabet: [Call]) -> Search {
 // If no state is left to expand, no longer sequence can show anything new.
 pub fn Search.is_exhausted(self) -> Bool { @expanded == @states.size() }
 
-// Tries the sequences that are one call longer.
-pub fn Search.deepen(edit self) {
+// Tries the sequences that are one call longer. Each batch of states is expanded on all cores,
+// which only read the search. What they found is then recorded in order, on one, so the report is
+// the same on any number of cores.
+pub fn Search.deepen(edit self, batch_size: BatchSize = 1024) {
   level_end = @states.size()
-  for state in @expanded..level_end { @expand(state) }
+  for first in @expanded..level_end by batch_size {
+    batch = parallel.filled_by(min(batch_size, level_end - first), i => @expand(first + i))
+    for news in batch { @record(news) }
+  }
+
   @expanded = level_end
   @depth += 1
 }
 
-fn Search.expand(edit self, state: Size) {
+fn Search.expand(self, state: Size) -> News {
   before = @states.get(state)
-  for index in 0..@alphabet.size {
+  var news = News {}, pair = copy before
+  for index, call in @alphabet {
     move = Move { state: u32(state), call: u16(index) }
-    var pair = copy before
-    step = pair.perform(@alphabet[index])
+    step = pair.perform(call)
     if not step.is_agreed() {
-      _ = @found.get_or_insert(Disagreement.of(before, step), move)
-    } else if pair != before and @states.add(pair.canonical()) {
-      @arrivals.push(move)
+      disagreement = Disagreement.of(before, step)
+      if not @found.has(disagreement) { news.disagreements.push((disagreement, move)) }
+    } else if not step.left.may_follow_change() {
+      continue  // Most calls end here, and the pair is ready for the next one as it is.
+    } else if pair != before {
+      reached = pair.canonical()
+      if not @states.has(reached) { news.states.push((reached, move)) }
     }
+
+    pair = copy before
+  }
+
+  news
+}
+
+fn Search.record(edit self, news: News) {
+  for (disagreement, move) in news.disagreements { _ = @found.get_or_insert(disagreement, move) }
+  for (pair, move) in news.states {
+    if @states.add(pair) { @arrivals.push(move) }
   }
 }
 

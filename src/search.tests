@@ -109,6 +109,15 @@ test "a small world is searched to its end, as the models' is" {
   expect_as_models(left, right, capacity, alphabet, 99)
 }
 
+test "the size of a batch changes nothing" (left: Setup, right: Setup, size: u8) {
+  blank = Pair.blank(left, right, Capacity { blocks: 3, records: 3 })
+  alphabet = calls_over(2, Verb.all)
+  var search = Search.new(blank, alphabet)
+  for _ in 0..4 { search.deepen(Int(size) + 1) }
+  usual = searched(blank, alphabet, 4)
+  expect search.examples() == usual.examples() and search.expanded == usual.expanded
+}
+
 // The two sides get the same files in opposite orders, and one is left with old bytes in a free
 // block.
 test "volumes that only differ in where things were put never disagree" (setup: Setup) {

@@ -7,6 +7,18 @@ test "a volume answers as the model does" (setup: Setup, capacity: Capacity, see
   for call in random_calls(seed, 400) { expect volume.perform(call) == model.perform(call) }
 }
 
+test "a volume only changes if its answer says that it may" (
+  setup: Setup,
+  capacity: Capacity,
+  seed: u64,
+) {
+  var volume = Volume.blank(setup, capacity)
+  for call in random_calls(seed, 400) {
+    before = volume
+    expect volume.perform(call).may_follow_change() or volume == before
+  }
+}
+
 test "the canonical form changes no answer" (setup: Setup, capacity: Capacity, seed: u64) {
   var plain = Volume.blank(setup, capacity), canonical = copy plain
   expect plain.canonical() == plain
