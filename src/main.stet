@@ -10,7 +10,7 @@ import ./file_system { Capacity, DataBlocks, RecordCount }
 import ./options { Setup }
 import ./pair { Pair }
 import ./report { Scope }
-import ./search { Search }
+import ./search { Depth, Search }
 
 // Shows where two small file systems disagree. A SETUP is entries or records, and then any of
 // ,rename=replace|files|refuse ,unlink=keep|revoke|refuse ,full=short|spill|refuse
@@ -38,7 +38,6 @@ data SearchOptions {
 
 SearchOptions is cli.Cli { without as "--without CALL" }
 
-type Depth = Int where it >= 1
 type Calls = List<Call> where it.size > 0
 
 fn run(arguments: Arguments) -> Text {
@@ -55,11 +54,17 @@ fn run(arguments: Arguments) -> Text {
         verbs: Verb.all.filter(verb => not options.without.has(verb)),
       }
 
-      var search = Search.new(blank, calls_over(scope.name_count, scope.verbs))
-      while search.depth < options.depth and not search.is_exhausted() { search.deepen() }
-      report.search_report(scope, search)
+      alphabet = calls_over(scope.name_count, scope.verbs)
+      report.search_report(scope, Search.run(blank, alphabet, options.depth, show_progress))
     }
   }
+}
+
+// Each depth can take several times as long as the last, so someone who's watching sees how it
+// grows.
+fn show_progress(search: Search) {
+  if not Terminal.is_terminal(:error) { return }
+  Log.line("depth {search.depth}: states {search.expanded}, found {search.disagreement_count()}")
 }
 
 fn main() -> u8 {

@@ -12,6 +12,7 @@ data Move { state: u32, call: u16 }
 // What one state leads to that wasn't known when its batch began.
 data News { states: List<(Pair, Move)> = [], disagreements: List<(Disagreement, Move)> = [] }
 
+pub type Depth = Int where it >= 1
 type BatchSize = Int where it >= 1
 
 pub type Search {
@@ -27,8 +28,24 @@ pub type Search {
   pub readonly expanded: Size = 0,
 }
 
-pub fn Search.new(blank: Pair, alphabet: [Call]) -> Search {
-  Search { blank, alphabet, states: States.new(blank.canonical()) }
+// Tries every sequence of up to `max_depth` calls, and calls `on_progress` after each depth.
+pub fn Search.run(
+  blank: Pair,
+  alphabet: [Call],
+  max_depth: Depth,
+  on_progress: fn(Search),
+  batch_size: BatchSize = 1024,
+) -> Search {
+  // It only stops short of the depth that was asked for if there's nothing left to try.
+  claim result.depth == max_depth or (result.depth < max_depth and result.is_exhausted())
+
+  var search = Search { blank, alphabet, states: States.new(blank.canonical()) }
+  while search.depth < max_depth and not search.is_exhausted() {
+    search.deepen(search.depth + 1 == max_depth, batch_size)
+    on_progress(search)
+  }
+
+  search
 }
 
 // If no state is left to expand, no longer sequence can show anything new.
@@ -37,10 +54,14 @@ pub fn Search.is_exhausted(self) -> Bool { @expanded == @states.size() }
 // Tries the sequences that are one call longer. Each batch of states is expanded on all cores,
 // which only read the search. What they found is then recorded in order, on one, so the report is
 // the same on any number of cores.
-pub fn Search.deepen(edit self, batch_size: BatchSize = 1024) {
+fn Search.deepen(edit self, is_last_level: Bool, batch_size: BatchSize) {
   level_end = @states.size()
   for first in @expanded..level_end by batch_size {
-    batch = parallel.filled_by(min(batch_size, level_end - first), i => @expand(first + i))
+    // The last level reaches the most states, and none of them will be expanded. One is enough to
+    // show that the search isn't exhausted.
+    wants_states = not is_last_level or @states.size() == level_end
+    count = min(batch_size, level_end - first)
+    batch = parallel.filled_by(count, i => @expand(first + i, wants_states))
     for news in batch { @record(news) }
   }
 
@@ -48,7 +69,7 @@ pub fn Search.deepen(edit self, batch_size: BatchSize = 1024) {
   @depth += 1
 }
 
-fn Search.expand(self, state: Size) -> News {
+fn Search.expand(self, state: Size, wants_states: Bool) -> News {
   before = @states.get(state)
   var news = News {}, pair = copy before
   for index, call in @alphabet {
@@ -59,7 +80,7 @@ fn Search.expand(self, state: Size) -> News {
       if not @found.has(disagreement) { news.disagreements.push((disagreement, move)) }
     } else if not step.left.may_follow_change() {
       continue  // Most calls end here, and the pair is ready for the next one as it is.
-    } else if pair != before {
+    } else if wants_states and pair != before {
       reached = pair.canonical()
       if not @states.has(reached) { news.states.push((reached, move)) }
     }
@@ -76,6 +97,8 @@ fn Search.record(edit self, news: News) {
     if @states.add(pair) { @arrivals.push(move) }
   }
 }
+
+pub fn Search.disagreement_count(self) -> Size { @found.size }
 
 // Returns a shortest example of each disagreement, shortest first. Each is run again from blank
 // volumes, so what's reported doesn't depend on the canonical form or the store.

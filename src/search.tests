@@ -6,9 +6,7 @@ import ./options { Setup }
 import ./scripts { calls_in }
 
 fn searched(blank: Pair, alphabet: [Call], depth: Int) -> Search {
-  var search = Search.new(blank, alphabet)
-  while search.depth < depth and not search.is_exhausted() { search.deepen() }
-  search
+  Search.run(blank, alphabet, depth, _ => {})
 }
 
 // Returns the length of the example for each disagreement.
@@ -112,10 +110,23 @@ test "a small world is searched to its end, as the models' is" {
 test "the size of a batch changes nothing" (left: Setup, right: Setup, size: u8) {
   blank = Pair.blank(left, right, Capacity { blocks: 3, records: 3 })
   alphabet = calls_over(2, Verb.all)
-  var search = Search.new(blank, alphabet)
-  for _ in 0..4 { search.deepen(Int(size) + 1) }
+  search = Search.run(blank, alphabet, 4, _ => {}, batch_size: Int(size) + 1)
   usual = searched(blank, alphabet, 4)
   expect search.examples() == usual.examples() and search.expanded == usual.expanded
+}
+
+test "a search is exhausted at the same depth, whether or not that's its limit" (size: u8) {
+  blank = Pair.blank(
+    Setup { design: :entries },
+    Setup { design: :records },
+    Capacity { blocks: 1, records: 2 },
+  )
+  alphabet = calls_over(1, Verb.all)
+  end = searched(blank, alphabet, 99).depth
+  for depth in 1..=end {
+    search = Search.run(blank, alphabet, depth, _ => {}, batch_size: Int(size) + 1)
+    expect search.depth == depth and search.is_exhausted() == (depth == end)
+  }
 }
 
 // The two sides get the same files in opposite orders, and one is left with old bytes in a free
