@@ -34,25 +34,26 @@ fn outcome(call: Call, answer: Answer) -> Outcome {
 }
 
 // A sequence of calls that shows a disagreement. The only way to get one is to run its calls.
-pub type Example {
-  pub readonly setting_up: List<Step>,
-  pub readonly last: Step,
-  pub readonly disagreement: Disagreement,
-}
+pub type Example { pub readonly steps: List<Step>, pub readonly disagreement: Disagreement }
   // The two sides answer every call alike, until they answer the last one differently.
-  claim every step in @setting_up { step.left == step.right }
-  claim @last.left != @last.right
+  claim @steps.size > 0
+  claim every i, step in @steps { (step.left != step.right) == (i == @steps.size - 1) }
 
 // Runs the calls from the start, with nothing reduced or shared, and returns none unless the last
 // call is the first on which the sides differ.
 pub fn Example.by_running(blank: Pair, calls: [Call]) -> Example? {
-  last_call = try calls.last()
-  var pair = copy blank
-  setting_up = pair.replay(calls[..calls.size - 1])
-  before = pair
-  last = pair.perform(last_call)
-  if not setting_up.all(step => step.is_agreed()) or last.is_agreed() { return none }
-  Example { setting_up, last, disagreement: Disagreement.of(before, last) }
+  claim if result is some(example) { example.is_reproduced_from(blank) }
+
+  steps = blank.transcript(calls)
+  last = steps.find_where(step => not step.is_agreed()) else return none
+  if last != steps.size - 1 { return none }
+
+  var before = copy blank
+  _ = before.replay(calls[..last])
+  Example { steps, disagreement: Disagreement.of(before, steps[last]) }
 }
 
-pub fn Example.steps(self) -> List<Step> { @setting_up + [@last] }
+// Making the example's calls on this pair gives just the answers that the example shows.
+pub spec fn Example.is_reproduced_from(self, blank: Pair) -> Bool {
+  blank.transcript(@steps.map(step => step.call)) == @steps
+}

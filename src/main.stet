@@ -42,9 +42,9 @@ type Calls = List<Call> where it.size > 0
 
 fn run(arguments: Arguments) -> Text {
   capacity = Capacity { blocks: arguments.blocks, records: arguments.records }
-  var blank = Pair.blank(arguments.left, arguments.right, capacity)
+  blank = Pair.blank(arguments.left, arguments.right, capacity)
   match arguments.command {
-    :replay(calls) => blank.replay(calls).map(step => report.step_line(step)).join("")
+    :replay(calls) => blank.transcript(calls).map(step => report.step_line(step)).join("")
     :search(options) => {
       scope = Scope {
         left: arguments.left,

@@ -19,9 +19,19 @@ pub fn Pair.perform(edit self, call: Call) -> Step {
 }
 
 pub fn Pair.replay(edit self, calls: [Call]) -> List<Step> {
+  claim result.map(step => step.call) == calls
+
   var steps = List<Step>()
   for call in calls { steps.push(@perform(call)) }
   steps
+}
+
+// Returns what the calls would be answered, and leaves the pair as it is.
+pub fn Pair.transcript(self, calls: [Call]) -> List<Step> {
+  claim result.map(step => step.call) == calls
+
+  var pair = copy self
+  pair.replay(calls)
 }
 
 pub fn Pair.canonical(self) -> Pair { Pair { left: @left.canonical(), right: @right.canonical() } }

@@ -21,6 +21,8 @@ pub data Scope {
 }
 
 pub fn search_report(scope: Scope, search: Search) -> Text {
+  claim result.contains("Depth:  {search.depth},")
+
   examples = search.examples()
   count = examples.size.with_noun("distinct disagreement", "distinct disagreements")
   "{scope_lines(scope)}{depth_line(search)}Found:  {count}\n{grouped(examples)}"
@@ -59,7 +61,7 @@ fn grouped(examples: [Example]) -> Text {
     text.add("\n{section}. {topic.question}\n")
     for index, example in members {
       text.add("\n  {section}.{index + 1} {heading(example.disagreement)}\n")
-      for step in example.steps() { text.add("      {step_line(step)}") }
+      for step in example.steps { text.add("      {step_line(step)}") }
     }
   }
 

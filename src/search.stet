@@ -38,6 +38,7 @@ pub fn Search.run(
 ) -> Search {
   // It only stops short of the depth that was asked for if there's nothing left to try.
   claim result.depth == max_depth or (result.depth < max_depth and result.is_exhausted())
+  claim result.blank == blank
 
   var search = Search { blank, alphabet, states: States.new(blank.canonical()) }
   while search.depth < max_depth and not search.is_exhausted() {
@@ -103,6 +104,9 @@ pub fn Search.disagreement_count(self) -> Size { @found.size }
 // Returns a shortest example of each disagreement, shortest first. Each is run again from blank
 // volumes, so what's reported doesn't depend on the canonical form or the store.
 pub fn Search.examples(self) -> List<Example> {
+  claim result.size == @found.size
+  claim every example in result { example.is_reproduced_from(@blank) }
+
   @found.map((disagreement, move) => {
     example = Example.by_running(@blank, @calls_ending_with(move))
       else panic("a sequence that the search found doesn't reproduce")

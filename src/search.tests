@@ -12,7 +12,7 @@ fn searched(blank: Pair, alphabet: [Call], depth: Int) -> Search {
 // Returns the length of the example for each disagreement.
 fn lengths(search: Search) -> Map<Disagreement, Int> {
   examples = search.examples()
-  by_disagreement = Map.of(examples, example => (example.disagreement, example.steps().size))
+  by_disagreement = Map.of(examples, example => (example.disagreement, example.steps.size))
   expect by_disagreement.size == examples.size
   by_disagreement
 }
