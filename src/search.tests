@@ -107,6 +107,14 @@ test "a small world is searched to its end, as the models' is" {
   expect_as_models(left, right, capacity, alphabet, 99)
 }
 
+// It takes a third name to make a directory of entries grow in the usual way.
+test "the search of three names agrees with the models' too" {
+  set_time_limit(120s)
+  left = Setup { design: :entries }
+  right = Setup { design: :records }
+  expect_as_models(left, right, Capacity { blocks: 3, records: 4 }, calls_over(3, Verb.all), 6)
+}
+
 test "the size of a batch changes nothing" (left: Setup, right: Setup, size: u8) {
   blank = Pair.blank(left, right, Capacity { blocks: 3, records: 3 })
   alphabet = calls_over(2, Verb.all)

@@ -6,3 +6,13 @@ set -eu
 grep -qxF 'link a b          left: error unsupported | right: ok' out
 
 "$PROGRAM" --help | grep -q usage
+
+# The default world is searched to its end, with the same report on one core as on all of them.
+"$PROGRAM" search --depth 99 > all
+STET_CORES=1 "$PROGRAM" search --depth 99 > one
+cmp all one
+grep -q '^Depth:  15, through 118,490 states\. No new state was left' all
+
+# The largest world.
+"$PROGRAM" search --names 4 --blocks 10 --records 7 --depth 7 > out
+grep -q '^Depth:  7, ' out
