@@ -18,3 +18,21 @@
 4. I'm never shown a difference that's only in block numbers.
 5. Every report tells me how deep the search went, even if it found nothing.
 6. The file systems do what README.md says, so a disagreement is never just a bug in one of them.
+
+## Other rules
+- The report is the same on every run and on any number of cores. Within a topic, shorter examples
+  come first.
+- A call that fails changes nothing, except for a write under `full=spill`.
+- Under `full=short`, a write of which no byte fits fails. A write of 0 bytes never runs out of space.
+- A write that fails at the largest file size says `too_large`, even if the volume is full
+  too. Running out of records is `no_space`, as running out of blocks is.
+- A call's paths are checked first, from left to right. So on `entries`, `link` only fails with
+  `unsupported` if it would otherwise have worked.
+- Renaming something to itself, or to another name of the same file, succeeds and does nothing,
+  unless the `rename` option refuses to replace it.
+- On `entries`, renaming within a directory never needs space.
+- A revoked handle fails `read` and `write` with `stale`, and still has to be closed.
+- `replay` goes on after a disagreement.
+- A search that runs out of states reports the depth at which it did, and not the one asked for.
+- If standard error is a terminal, a search prints a line there after each depth. A search that's
+  interrupted or runs out of memory prints no report.
