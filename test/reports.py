@@ -5,44 +5,79 @@ import re
 import subprocess
 
 DEPTH = 7
+
+# The two setups, and the free blocks and records.
 COMPARISONS = [
-    ("entries", "records"),
-    ("entries,rename=refuse,unlink=refuse,full=refuse", "records"),
-    ("entries,rename=files,unlink=revoke,full=spill", "records,full=refuse"),
-    ("records,full=spill", "entries,full=spill"),
-    ("records,unlink=revoke", "records,rename=refuse,unlink=refuse"),
-    ("entries,unlink=revoke", "entries"),
+    ("entries", "records", 4, 4),
+    ("entries,rename=refuse,unlink=refuse,full=refuse", "records", 4, 4),
+    ("entries,rename=files,unlink=revoke,full=spill", "records,full=refuse", 4, 4),
+    ("records,full=spill", "entries,full=spill", 4, 4),
+    ("records,unlink=revoke", "records,rename=refuse,unlink=refuse", 4, 4),
+    ("entries,unlink=revoke", "entries", 4, 4),
+    ("entries", "records", 1, 5),
+    ("entries,full=refuse", "records,full=spill", 6, 2),
 ]
 
 
-def run(left, right, *arguments):
-    command = [os.environ["PROGRAM"], "--left", left, "--right", right, *arguments]
+def run(*arguments):
+    command = [os.environ["PROGRAM"], *map(str, arguments)]
     return subprocess.run(command, check=True, capture_output=True, text=True).stdout
 
 
-def search(left, right, depth):
-    """Returns the lines of each example, by its heading."""
-    report = run(left, right, "search", "--depth", str(depth))
+def volume_options(left, right, blocks, records):
+    return ["--left", left, "--right", right, "--blocks", blocks, "--records", records]
+
+
+def search(volumes, depth):
+    """Returns the options for the volumes that the report names, and its examples by heading."""
+    report = run(*volumes, "search", "--depth", depth)
     assert f"\nDepth:  {depth}, " in report, report
+    scope = re.match(r"Left: +(.*)\nRight: +(.*)\nFree: +(\d+) block.*, and (\d+) record", report)
     examples = re.findall(r"^  \d+\.\d+ (.*)\n((?:      .*\n)+)", report, re.MULTILINE)
     by_heading = {heading: [line[6:] for line in body.splitlines()] for heading, body in examples}
     assert f"\nFound:  {len(by_heading)} distinct" in report, report
-    return by_heading
+    return volume_options(*scope.groups()), by_heading
 
 
-for left, right in COMPARISONS:
-    examples = search(left, right, DEPTH)
-    assert examples, (left, right)
+def outcome(call, answer):
+    if answer.startswith("error "):
+        return "fails with " + answer.split()[1]
+    if answer.startswith("wrote ") and int(answer.split()[1]) < int(call.split()[-1]):
+        return "writes part"
+    return "succeeds"
 
-    # Each example replays to the lines that were printed, and only its last call differs.
-    for lines in examples.values():
+
+def check_heading(heading, last_line):
+    call, left, right = re.fullmatch(r"(.*?)  +left: (.*) \| right: (.*)", last_line).groups()
+    verb = call.split()[0]
+    assert heading.split()[0] == {"append": "write", "cat": "read"}.get(verb, verb), heading
+
+    left, right = outcome(call, left), outcome(call, right)
+    if left != right:
+        difference = f"left {left}, right {right}"
+    elif left == "writes part":
+        difference = "they write different parts"
+    else:
+        difference = "they tell different things"
+    assert heading.endswith(f": {difference}"), (heading, last_line)
+
+
+for left, right, blocks, records in COMPARISONS:
+    volumes = volume_options(left, right, blocks, records)
+    stated_volumes, examples = search(volumes, DEPTH)
+    assert examples, volumes
+
+    # On the volumes that the report names, each example replays to the lines that were printed.
+    # Only its last call differs, in the way that its heading says.
+    for heading, lines in examples.items():
         calls = [line.split("  ")[0] for line in lines]
-        assert run(left, right, "replay", *calls).splitlines() == lines, lines
+        assert run(*stated_volumes, "replay", *calls).splitlines() == lines, lines
         assert [line for line in lines if " | " in line] == lines[-1:], lines
+        check_heading(heading, lines[-1])
 
     # A shallower search finds just the examples that are short enough for it.
     for depth in range(1, DEPTH):
         short_enough = {heading: lines for heading, lines in examples.items() if len(lines) <= depth}
-        assert search(left, right, depth) == short_enough, (left, right, depth)
+        assert search(volumes, depth)[1] == short_enough, (volumes, depth)
 
-    assert search(left, left, DEPTH) == {}, left
+    assert search(volume_options(left, left, blocks, records), DEPTH)[1] == {}, left

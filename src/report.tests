@@ -1,0 +1,51 @@
+import ./pair { Pair }
+import ./scripts { calls_in }
+
+// Returns the heading for a script whose last call is the first on which the two setups differ.
+fn heading_for(left: Str, right: Str, script: Str) -> Text? {
+  capacity = Capacity { blocks: 2, records: 4 }
+  blank = Pair.blank(try Setup.read(left), try Setup.read(right), capacity)
+  heading((try Example.by_running(blank, calls_in(script))).disagreement)
+}
+
+test "a heading says how each side took the call" {
+  expect heading_for("entries", "records", "create a; truncate a 33")
+    == "truncate on a file: left fails with no_space, right succeeds"
+  expect heading_for("records", "records,full=refuse", "create a; append a 40")
+    == "write on a file: left writes part, right fails with no_space"
+  expect heading_for("records", "records,unlink=revoke", "create a; open a; unlink a; read")
+    == "read on a file: left succeeds, right fails with stale"
+}
+
+test "a heading says what differs between two answers of one kind" {
+  expect heading_for("entries", "records", "create a; truncate a 24; append a 40")
+    == "write on a file: they write different parts"
+  expect heading_for("records,full=spill", "records,full=refuse", "create a; append a 40; stat a")
+    == "stat on a file: they tell different things"
+}
+
+test "a heading says what the call acted on" {
+  expect heading_for("entries", "records", "create a; create b; mkdir c; mkdir d")
+    == "mkdir on a new name: left fails with no_space, right succeeds"
+  expect heading_for("records", "records,rename=files", "mkdir a; mkdir b; rename a b")
+    == "rename from a directory to an empty directory: left succeeds, right fails with exists"
+}
+
+test "the scope gives the blocks and the records each their own number" {
+  scope = Scope {
+    left: Setup { design: :records },
+    right: Setup { design: :entries },
+    capacity: Capacity { blocks: 1, records: 7 },
+    name_count: 4,
+    verbs: [:mkdir, :cat],
+  }
+
+  expect scope_lines(scope) == """
+    Left:   records,rename=replace,unlink=keep,full=short
+    Right:  entries,rename=replace,unlink=keep,full=short
+    Free:   1 block of 16 bytes, and 7 records if the design has them
+    Names:  a b c d
+    Calls:  mkdir cat
+
+    """
+}
