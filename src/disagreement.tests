@@ -4,8 +4,12 @@ import ./scripts { calls_in, random_calls }
 
 // Returns what a script shows about entries, with these options, against plain records.
 fn shown(options: Str, script: Str) -> Text? {
-  left = try Setup.read("entries{options}")
-  blank = Pair.blank(left, Setup { design: :records }, Capacity { blocks: 2, records: 4 })
+  shown_between("entries{options}", "records", script)
+}
+
+fn shown_between(left: Str, right: Str, script: Str) -> Text? {
+  capacity = Capacity { blocks: 2, records: 4 }
+  blank = Pair.blank(try Setup.read(left), try Setup.read(right), capacity)
   found = (try Example.by_running(blank, calls_in(script))).disagreement
   "{found.situation}: {found.left} | {found.right}"
 }
@@ -24,6 +28,22 @@ test "names and sizes don't make a disagreement a different one" {
 test "nor does reaching a file by its handle" {
   expect shown(",full=refuse", "create a; append a 40") is some(first)
     and shown(",full=refuse", "create a; open a; write 40") == first
+}
+
+test "cat is the same call as read" {
+  reading = each("cat a", "open a; read")
+  expect shown_between(
+    "records,full=spill",
+    "records,full=refuse",
+    "create a; append a 40; {reading}",
+  ) == "read on a file: told | told"
+}
+
+test "a rename to another name of the same file is a rename to itself" {
+  expect shown_between("records,rename=refuse", "records", "create a; link a b; rename a b")
+    == "rename from a file to itself: refused(exists) | done"
+  expect shown_between("records,rename=refuse", "records", "create a; create b; rename a b")
+    == "rename from a file to a file: refused(exists) | done"
 }
 
 test "a disagreement says what the call acted on, and how each side took it" {

@@ -2,8 +2,11 @@
 // no block numbers, and only counts what's in use. It shares no logic with the real code.
 import ./answer { Answer }
 import ./call { Call, FilePath, Name }
+import ./disagreement { Disagreement, Outcome }
 import ./file_system { Capacity, Refusal }
 import ./options { Setup }
+import ./pair { Step }
+import ./situation { Operand, Situation }
 
 // Paths are whole, as in "/a/b", and the root's is "".
 data File {
@@ -221,4 +224,64 @@ fn Model.truncate(edit self, index: Int, size: u8) {
   file.bytes.grow_to(size, 0)
   file.has_block.truncate(Int(size).ceil_div(16))
   file.has_block.grow_to(Int(size).ceil_div(16), @setup.design == :entries)
+}
+
+// Names the disagreement in a step that was taken from this model, as NOTES.md defines it.
+pub fn Model.disagreement(self, step: Step) -> Disagreement {
+  Disagreement {
+    situation: @situation(step.call),
+    left: kind_of_answer(step.call, step.left),
+    right: kind_of_answer(step.call, step.right),
+  }
+}
+
+table kind_of_answer(call: Call, answer: Answer) -> Outcome {
+  _                 | :refused(reason) => :refused(reason)
+  _                 | :ok              => :done
+  :append(_, asked) | :wrote(count)    => if count == asked { :done } else { :short_write }
+  :write(asked)     | :wrote(count)    => if count == asked { :done } else { :short_write }
+  _                 | _                => :told
+}
+
+pub fn Model.situation(self, call: Call) -> Situation {
+  match call {
+    :create(path) => Situation { verb: :create, subject: @named(path) }
+    :mkdir(path) => Situation { verb: :mkdir, subject: @named(path) }
+    :unlink(path) => Situation { verb: :unlink, subject: @named_in_detail(path) }
+    :rmdir(path) => Situation { verb: :rmdir, subject: @named_in_detail(path) }
+    :rename(from, to) => {
+      target = if @is_one_thing("/{from}", "/{to}") { :itself } else { @named_in_detail(to) }
+      Situation { verb: :rename, subject: @named(from), target }
+    }
+    :link(from, to) => Situation { verb: :link, subject: @named(from), target: @named(to) }
+    :append(path, _) => Situation { verb: :write, subject: @named(path) }
+    :truncate(path, _) => Situation { verb: :truncate, subject: @named(path) }
+    :stat(path) => Situation { verb: :stat, subject: @named(path) }
+    :cat(path) => Situation { verb: :read, subject: @named(path) }
+    :list(some(path)) => Situation { verb: :list, subject: @named(path) }
+    :list(none) => Situation { verb: :list, subject: :directory }
+    :open(path) => Situation { verb: :open, subject: @named(path) }
+    :read => Situation { verb: :read, subject: :file }
+    :write(_) => Situation { verb: :write, subject: :file }
+    :close => Situation { verb: :close, subject: :file }
+  }
+}
+
+fn Model.named(self, path: FilePath) -> Operand {
+  if @is_directory("/{path}") { return :directory }
+  if @has("/{path}") { return :file }
+  if path.parent is some(parent) and not @is_directory("/{parent.name}") { return :bad_path }
+  :new_name
+}
+
+fn Model.named_in_detail(self, path: FilePath) -> Operand {
+  whole = "/{path}"
+  if @files.any(file => file.is_open and file.paths.has(whole)) { return :open_file }
+  if Name.all.any(name => @has("{whole}/{name.name}")) { return :directory_with_names }
+  if @is_directory(whole) { :empty_directory } else { @named(path) }
+}
+
+fn Model.is_one_thing(self, first: Text, second: Text) -> Bool {
+  (first == second and @has(first))
+    or @files.any(file => file.paths.has(first) and file.paths.has(second))
 }

@@ -3,6 +3,7 @@ import ./call { Verb }
 import ./file_system { Capacity }
 import ./model { Model }
 import ./options { Setup }
+import ./pair { Step }
 import ./scripts { calls_in }
 
 fn searched(blank: Pair, alphabet: [Call], depth: Int) -> Search {
@@ -50,24 +51,23 @@ test "trying every sequence finds nothing more, and nothing shorter" (
   expect lengths(searched(blank, alphabet, 3)) == shortest
 }
 
-data ModelFindings { shortest: Map<Disagreement, Int>, expanded: Int }
+data ModelFindings { examples: Map<Disagreement, List<Step>>, expanded: Int }
 
-// A plain breadth-first search of the models, which know nothing of block numbers. The real volumes
-// are only used to name a disagreement that the models have had.
+// A plain breadth-first search of the models, which know nothing of block numbers, and name their
+// own disagreements.
 fn search_models(left: Model, right: Model, alphabet: [Call], depth: Int) -> ModelFindings {
-  blank = Pair.blank(left.setup, right.setup, left.capacity)
-  var findings = ModelFindings { shortest: Map(), expanded: 0 }, seen = Set.of([(left, right)])
-  var level: List<(Model, Model, List<Call>)> = [(left, right, [])]
-  for length in 1..=depth {
+  var findings = ModelFindings { examples: Map(), expanded: 0 }, seen = Set.of([(left, right)])
+  var level: List<(Model, Model, List<Step>)> = [(left, right, [])]
+  for _ in 0..depth {
     findings.expanded += level.size
-    for (left_before, right_before, calls) in replace(edit level, []) {
+    for (left_before, right_before, steps) in replace(edit level, []) {
       for call in alphabet {
         var left_after = left_before, right_after = right_before
-        if left_after.perform(call) != right_after.perform(call) {
-          example = Example.by_running(blank, calls + [call]) else panic("only the models differ")
-          _ = findings.shortest.get_or_insert(example.disagreement, length)
+        step = Step { call, left: left_after.perform(call), right: right_after.perform(call) }
+        if step.left != step.right {
+          _ = findings.examples.get_or_insert(left_before.disagreement(step), steps + [step])
         } else if seen.add((left_after, right_after)) {
-          level.push((left_after, right_after, calls + [call]))
+          level.push((left_after, right_after, steps + [step]))
         }
       }
     }
@@ -84,7 +84,8 @@ fn expect_as_models(left: Setup, right: Setup, capacity: Capacity, alphabet: [Ca
     alphabet,
     depth,
   )
-  expect lengths(search) == expected.shortest
+  expect search.examples().map(example => (example.disagreement, example.steps))
+    == expected.examples.into_list()
   expect search.expanded == expected.expanded
 }
 

@@ -7,6 +7,19 @@ test "a volume answers as the model does" (setup: Setup, capacity: Capacity, see
   for call in random_calls(seed, 400) { expect volume.perform(call) == model.perform(call) }
 }
 
+test "a volume says what a call would act on as the model does" (
+  setup: Setup,
+  capacity: Capacity,
+  seed: u64,
+) {
+  var volume = Volume.blank(setup, capacity), model = Model { setup, capacity }
+  for call in random_calls(seed, 400) {
+    expect volume.situation(call) == model.situation(call)
+    _ = volume.perform(call)
+    _ = model.perform(call)
+  }
+}
+
 test "a volume only changes if its answer says that it may" (
   setup: Setup,
   capacity: Capacity,
