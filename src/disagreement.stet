@@ -43,17 +43,20 @@ pub type Example { pub readonly steps: List<Step>, pub readonly disagreement: Di
 // call is the first on which the sides differ.
 pub fn Example.by_running(blank: Pair, calls: [Call]) -> Example? {
   claim if result is some(example) { example.is_reproduced_from(blank) }
+  claim if result is some(example) { example.steps.map(step => step.call) == calls }
 
   steps = blank.transcript(calls)
   last = steps.find_where(step => not step.is_agreed()) else return none
   if last != steps.size - 1 { return none }
 
-  var before = copy blank
-  _ = before.replay(calls[..last])
-  Example { steps, disagreement: Disagreement.of(before, steps[last]) }
+  Example { steps, disagreement: Disagreement.of(blank.after(calls[..last]), steps[last]) }
 }
 
-// Making the example's calls on this pair gives just the answers that the example shows.
+// Making the example's calls on this pair gives just the answers that the example shows, and its
+// last call has the disagreement that the example names.
 pub spec fn Example.is_reproduced_from(self, blank: Pair) -> Bool {
-  blank.transcript(@steps.map(step => step.call)) == @steps
+  calls = @steps.map(step => step.call)
+  last = @steps.size - 1
+  blank.transcript(calls) == @steps
+    and @disagreement == Disagreement.of(blank.after(calls[..last]), @steps[last])
 }

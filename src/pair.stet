@@ -34,6 +34,13 @@ pub fn Pair.transcript(self, calls: [Call]) -> List<Step> {
   pair.replay(calls)
 }
 
+// Returns what the calls would make of the pair.
+pub fn Pair.after(self, calls: [Call]) -> Pair {
+  var pair = copy self
+  _ = pair.replay(calls)
+  pair
+}
+
 pub fn Pair.canonical(self) -> Pair { Pair { left: @left.canonical(), right: @right.canonical() } }
 
 pub fn Step.is_agreed(self) -> Bool { @left == @right }
