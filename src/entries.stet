@@ -120,6 +120,8 @@ pub Entries is FileSystem {
   }
 
   fn append(edit self, file: Node, count: ByteCount) -> ByteCount {
+    claim if result == 0 { self == old self }
+
     written = u8(min(Int(count), @room(file)))
     @extend(file, written, written_byte)
     written
@@ -127,6 +129,8 @@ pub Entries is FileSystem {
 
   // A chain can't have a hole, so a file that grows needs all of its blocks at once.
   fn resize(edit self, file: Node, size: ByteCount) fails Refusal {
+    claim if fails { self == old self }
+
     if size > @size(file) {
       gap = size - @size(file)
       if gap > @room(file) { fail Refusal.no_space }

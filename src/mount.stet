@@ -14,7 +14,16 @@ pub data Mount<F: FileSystem + Plain> { files: F, rules: Rules, handle: Handle =
 data Place { directory: Node, name: Name, node: Node? }
 
 pub fn Mount.perform(edit self, call: Call) -> Answer {
+  claim result.may_follow_change() or self == old self
+
+  // A call that fails changes nothing, unless it's a write that spills.
+  claim if result is :refused(_) and self != old self { (old self).may_spill(call) }
+
   @attempt(call) catch reason { :refused(reason) }
+}
+
+spec fn Mount.may_spill(self, call: Call) -> Bool {
+  call is :append(_, _) | :write(_) and @rules.full == :spill
 }
 
 pub fn Mount.canonical(self) -> Mount<F> {
@@ -68,6 +77,14 @@ fn Mount.removed_operand(self, path: FilePath) -> Operand {
 }
 
 fn Mount.attempt(edit self, call: Call) -> Answer {
+  claim if succeeds {
+    result is not :refused(_) and (result.may_follow_change() or self == old self)
+  }
+
+  claim if fails and self != old self {
+    (old self).may_spill(call) and (fails Refusal.no_space or fails Refusal.too_large)
+  }
+
   match call {
     :create(path) => @make(path, :file)
     :mkdir(path) => @make(path, :directory)
@@ -117,17 +134,23 @@ fn Mount.expect_kind(self, node: Node, kind: Kind) {
 }
 
 fn Mount.make(edit self, path: FilePath, kind: Kind) {
+  claim if fails { self == old self }
+
   place = @free_place(path)
   @files.make(place.directory, place.name, kind)
 }
 
 fn Mount.link(edit self, from: FilePath, to: FilePath) {
+  claim if fails { self == old self }
+
   file = @node_of_kind(from, :file)
   place = @free_place(to)
   @files.link(file, place.directory, place.name)
 }
 
 fn Mount.remove(edit self, path: FilePath, kind: Kind) {
+  claim if fails { self == old self }
+
   place = @locate(path)
   node = place.node else fail Refusal.missing
   @expect_kind(node, kind)
@@ -143,6 +166,8 @@ fn Mount.remove(edit self, path: FilePath, kind: Kind) {
 }
 
 fn Mount.rename(edit self, from: FilePath, to: FilePath) {
+  claim if fails { self == old self }
+
   source = @locate(from)
   node = source.node else fail Refusal.missing
   target = @locate(to)
@@ -170,6 +195,10 @@ fn Mount.may_replace(self, target: Node) -> Bool {
 }
 
 fn Mount.write(edit self, file: Node, count: ByteCount) -> Answer {
+  claim if succeeds { result is :wrote(_) }
+  claim if fails { fails Refusal.no_space or fails Refusal.too_large }
+  claim if fails and (old self).rules.full != :spill { self == old self }
+
   before = @files
   written = @files.append(file, count)
   if written == count or (written > 0 and @rules.full == :short) { return :wrote(written) }

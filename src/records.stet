@@ -104,6 +104,8 @@ pub Records is FileSystem {
   }
 
   fn append(edit self, file: Node, count: ByteCount) -> ByteCount {
+    claim if result == 0 { self == old self }
+
     start = @size(file)
     goal = min(Int(start) + count, largest_file)
     var end = Int(start)
@@ -123,6 +125,8 @@ pub Records is FileSystem {
 
   // A file that grows gets a hole, which takes no blocks.
   fn resize(edit self, file: Node, size: ByteCount) fails Refusal {
+    claim if fails { self == old self }
+
     if size > largest_file { fail Refusal.too_large }
     @free_blocks_from(file, blocks_for(size))
 

@@ -19,6 +19,9 @@ pub fn Volume.blank(setup: Setup, capacity: Capacity) -> Volume {
 }
 
 pub fn Volume.perform(edit self, call: Call) -> Answer {
+  // The search relies on this to pass over most calls.
+  claim result.may_follow_change() or self == old self
+
   match edit self {
     :entries(mount) => mount.perform(call)
     :records(mount) => mount.perform(call)
