@@ -1,7 +1,7 @@
 // A mounted file system of either design.
 import ./answer { Answer }
 import ./call { Call }
-import ./disk { Block }
+import ./disk { Block, Disk, disk_blocks }
 import ./entries { Entries }
 import ./file_system { Capacity, FileSystem }
 import ./mount { Handle, Mount }
@@ -49,6 +49,53 @@ pub fn Volume.blocks(self) -> edit [Block] {
   match edit self {
     :entries(mount) => mount.files.disk.blocks[..mount.files.volume_end()]
     :records(mount) => mount.files.disk.blocks[..mount.files.volume_end()]
+  }
+}
+
+// What `blocks` returns, but with a value even for a damaged volume.
+pub spec fn Volume.own_blocks(self) -> [Block] { @disk().blocks[..min(Int(@end()), disk_blocks)] }
+
+// The two can only differ in their `blocks` and their handles.
+pub spec fn Volume.has_frame_of(self, other: Volume) -> Bool {
+  @setup() == other.setup()
+    and @end() == other.end()
+    and @end() <= disk_blocks
+    and every i in Int(@end())..disk_blocks { @disk().blocks[i] == other.disk().blocks[i] }
+}
+
+pub fn Volume.fits_frame(self, other: Volume) -> Bool {
+  claim result == @has_frame_of(other)
+
+  @setup() == other.setup()
+    and @end() == other.end()
+    and @disk().blocks[@end()..] == other.disk().blocks[@end()..]
+}
+
+// Within one frame, the blocks and the handle are all that has to be stored.
+pub proof fn frame_and_parts_decide(first: Volume, second: Volume, frame: Volume) {
+  require first.has_frame_of(frame), second.has_frame_of(frame)
+  require first.own_blocks() == second.own_blocks(), first.handle() == second.handle()
+  claim first == second
+}
+
+fn Volume.end(self) -> u8 {
+  match self {
+    :entries(mount) => mount.files.volume_end()
+    :records(mount) => mount.files.volume_end()
+  }
+}
+
+fn Volume.setup(self) -> Setup {
+  match self {
+    :entries(mount) => Setup { design: :entries, rules: mount.rules }
+    :records(mount) => Setup { design: :records, rules: mount.rules }
+  }
+}
+
+fn Volume.disk(self) -> read Disk {
+  match self {
+    :entries(mount) => mount.files.disk
+    :records(mount) => mount.files.disk
   }
 }
 
