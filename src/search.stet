@@ -1,31 +1,66 @@
 // Explores call sequences breadth first. States are expanded in the order they were found, so the
 // first sequence that reaches a state or a disagreement is one of the shortest that do.
-import parallel
 import ./call { Call }
-import ./disagreement { Disagreement, Example }
+import ./disagreement { Example }
+import ./graph { Graph, extends_twice, stays_expanded }
 import ./pair { Pair }
-import ./states { States }
-
-// A call, by its position in the alphabet, made in a state.
-data Move { state: u32, call: u16 }
-
-// What one state leads to that wasn't known when its batch began.
-data News { states: List<(Pair, Move)> = [], disagreements: List<(Disagreement, Move)> = [] }
+import ./sequence { is_over, reached_reduced, reduced, shown_reduced }
 
 pub type Depth = Int where it >= 1
 type BatchSize = Int where it >= 1
 
 pub type Search {
-  blank: Pair,
-  alphabet: List<Call>,
-  states: States,
-  // Item n is the move that first reached state n + 1.
-  arrivals: List<Move> = [],
-  found: Map<Disagreement, Move> = Map(),
+  pub readonly blank: Pair,
+  pub readonly alphabet: List<Call>,
+  max_depth: Depth,
+  graph: Graph,
   // Every sequence of up to this many calls has been tried.
   pub readonly depth: Size = 0,
   // Every call has been tried in this many of the states.
   pub readonly expanded: Size = 0,
+}
+  claim reduced(@blank) == @graph.states.added[0]
+  claim is_within(@graph, @depth)
+  claim @graph.has_expanded(
+    0,
+    @expanded,
+    @alphabet,
+    @depth < @max_depth or @expanded == @graph.states.added.size,
+  )
+  claim covers(@graph, @alphabet, @depth, @expanded)
+
+// No state and no disagreement in the graph takes more than `depth` calls.
+spec fn is_within(graph: Graph, depth: Int) -> Bool {
+  (every distance in graph.distances { distance <= depth })
+    and (every _, move in graph.found { graph.distances[move.state] < depth })
+}
+
+// Every sequence of up to `depth` calls has been tried.
+spec fn covers(graph: Graph, alphabet: [Call], depth: Int, expanded: Int) -> Bool {
+  every calls: List<Call> {
+    if is_over(alphabet, calls) {
+      (calls.size >= depth or has_state_of(graph, calls, expanded))
+        and (calls.size > depth or has_disagreement_of(graph, calls))
+    }
+  }
+}
+
+// If the calls reach a state, it's among the first `count`.
+spec fn has_state_of(graph: Graph, calls: [Call], count: Int) -> Bool {
+  if reached_reduced(graph.states.added[0], calls) is some(pair) {
+    any n, state in graph.states.added { n < count and state == pair }
+  } else {
+    true
+  }
+}
+
+// If the calls show a disagreement, the graph has a way to it that's no longer.
+spec fn has_disagreement_of(graph: Graph, calls: [Call]) -> Bool {
+  if shown_reduced(graph.states.added[0], calls) is some(disagreement) {
+    graph.found.get(disagreement) is some(move) and graph.distances[move.state] < calls.size
+  } else {
+    true
+  }
 }
 
 // Tries every sequence of up to `max_depth` calls, and calls `on_progress` after each depth.
@@ -38,11 +73,11 @@ pub fn Search.run(
 ) -> Search {
   // It only stops short of the depth that was asked for if there's nothing left to try.
   claim result.depth == max_depth or (result.depth < max_depth and result.is_exhausted())
-  claim result.blank == blank
+  claim result.blank == blank and result.alphabet == alphabet
 
-  var search = Search { blank, alphabet, states: States.new(blank.canonical()) }
+  var search = Search { blank, alphabet, max_depth, graph: Graph.new(blank.canonical()) }
   while search.depth < max_depth and not search.is_exhausted() {
-    search.deepen(search.depth + 1 == max_depth, batch_size)
+    search.deepen(batch_size)
     on_progress(search)
   }
 
@@ -50,78 +85,133 @@ pub fn Search.run(
 }
 
 // If no state is left to expand, no longer sequence can show anything new.
-pub fn Search.is_exhausted(self) -> Bool { @expanded == @states.size() }
+pub fn Search.is_exhausted(self) -> Bool { @expanded == @graph.states.size() }
 
-// Tries the sequences that are one call longer. Each batch of states is expanded on all cores,
-// which only read the search. What they found is then recorded in order, on one, so the report is
-// the same on any number of cores.
-fn Search.deepen(edit self, is_last_level: Bool, batch_size: BatchSize) {
-  level_end = @states.size()
-  for first in @expanded..level_end by batch_size {
+// Tries the sequences that are one call longer.
+fn Search.deepen(edit self, batch_size: BatchSize) {
+  require @depth < @max_depth
+  claim @depth == old @depth + 1
+
+  is_last_level = @depth + 1 == @max_depth
+  level_end = @graph.states.size()
+  spec start = @graph
+  var first = @expanded
+  while first < level_end {
+    invariant 0 <= first <= level_end and @graph.extends(start, @depth + 1)
+    invariant @graph.has_expanded(
+      0,
+      first,
+      @alphabet,
+      not is_last_level or @graph.states.added.size == level_end,
+    )
+
     // The last level reaches the most states, and none of them will be expanded. One is enough to
     // show that the search isn't exhausted.
-    wants_states = not is_last_level or @states.size() == level_end
+    wants_states = not is_last_level or @graph.states.size() == level_end
     count = min(batch_size, level_end - first)
-    batch = parallel.filled_by(count, i => @expand(first + i, wants_states))
-    for news in batch { @record(news) }
+    spec before = @graph
+    @graph.expand_batch(first, count, @alphabet, wants_states, proof_only(@depth + 1))
+    proof extends_twice(start, before, @graph, @depth + 1, @depth + 1)
+    proof stays_expanded(before, @graph, @depth + 1, 0, first, @alphabet, wants_states)
+    first += count
   }
 
+  proof covers_next_level(
+    start,
+    @graph,
+    @alphabet,
+    @depth,
+    @expanded,
+    not is_last_level or @graph.states.added.size == level_end,
+  )
   @expanded = level_end
   @depth += 1
 }
 
-fn Search.expand(self, state: Size, wants_states: Bool) -> News {
-  before = @states.get(state)
-  var news = News {}, pair = copy before
-  for index, call in @alphabet {
-    move = Move { state: u32(state), call: u16(index) }
-    step = pair.perform(call)
-    if not step.is_agreed() {
-      disagreement = Disagreement.of(before, step)
-      if not @found.has(disagreement) { news.disagreements.push((disagreement, move)) }
-    } else if not step.left.may_follow_change() {
-      continue  // Most calls end here, and the pair is ready for the next one as it is.
-    } else if wants_states and pair != before {
-      reached = pair.canonical()
-      if not @states.has(reached) { news.states.push((reached, move)) }
-    }
-
-    pair = copy before
-  }
-
-  news
-}
-
-fn Search.record(edit self, news: News) {
-  for (disagreement, move) in news.disagreements { _ = @found.get_or_insert(disagreement, move) }
-  for (pair, move) in news.states {
-    if @states.add(pair) { @arrivals.push(move) }
-  }
-}
-
-pub fn Search.disagreement_count(self) -> Size { @found.size }
+pub fn Search.disagreement_count(self) -> Size { @graph.found.size }
 
 // Returns a shortest example of each disagreement, shortest first. Each is run again from blank
 // volumes, so what's reported doesn't depend on the canonical form or the store.
 pub fn Search.examples(self) -> List<Example> {
-  claim result.size == @found.size
+  claim result.size == @graph.found.size
   claim every example in result { example.is_reproduced_from(@blank) }
 
-  @found.map((disagreement, move) => {
-    example = Example.by_running(@blank, @calls_ending_with(move))
+  @graph.found.map((disagreement, move) => {
+    example = Example.by_running(@blank, @graph.calls_ending_with(move, @alphabet))
       else panic("a sequence that the search found doesn't reproduce")
     if example.disagreement != disagreement { panic("a sequence shows another disagreement") }
     example
   })
 }
 
-fn Search.calls_ending_with(self, last: Move) -> List<Call> {
-  var calls: List<Call> = [@alphabet[last.call]], move = last
-  while move.state != 0 {
-    move = @arrivals[move.state - 1]
-    calls.push(@alphabet[move.call])
+proof fn covers_next_level(
+  earlier: Graph,
+  later: Graph,
+  alphabet: [Call],
+  depth: Int,
+  expanded: Int,
+  wants_states: Bool,
+) {
+  require is_within(earlier, depth),
+    earlier.has_expanded(0, expanded, alphabet, true),
+    covers(earlier, alphabet, depth, expanded)
+  require later.extends(earlier, depth + 1),
+    later.has_expanded(0, earlier.states.added.size, alphabet, wants_states)
+  claim is_within(later, depth + 1)
+  claim covers(later, alphabet, depth + 1, earlier.states.added.size)
+
+  prove is_within(later, depth + 1)
+  prove later.states.added[0] == earlier.states.added[0]
+  prove every calls: List<Call> {
+    if is_over(alphabet, calls) and calls.size <= depth {
+      has_state_of(later, calls, earlier.states.added.size)
+    }
+  } by {
+    if calls.size > 0 {
+      covers_one(earlier, alphabet, depth, expanded, calls[..calls.size - 1])
+      state_follows(earlier, alphabet, expanded, calls)
+    }
+
+    prove has_state_of(earlier, calls, earlier.states.added.size)
   }
 
-  calls.reverse()
-  calls
+  prove every calls: List<Call> {
+    if is_over(alphabet, calls) and calls.size <= depth + 1 { has_disagreement_of(later, calls) }
+  } by {
+    if calls.size <= depth {
+      covers_one(earlier, alphabet, depth, expanded, calls)
+    } else if calls.size > 0 {
+      prove is_over(alphabet, calls[..calls.size - 1])
+      prove has_state_of(later, calls[..calls.size - 1], earlier.states.added.size)
+      disagreement_follows(later, alphabet, earlier.states.added.size, wants_states, calls)
+    }
+  }
+}
+
+proof fn covers_one(graph: Graph, alphabet: [Call], depth: Int, expanded: Int, calls: List<Call>) {
+  require covers(graph, alphabet, depth, expanded), is_over(alphabet, calls), calls.size <= 1 << 48
+  claim calls.size >= depth or has_state_of(graph, calls, expanded)
+  claim calls.size > depth or has_disagreement_of(graph, calls)
+}
+
+proof fn state_follows(graph: Graph, alphabet: [Call], expanded: Int, calls: [Call]) {
+  require calls.size > 0, is_over(alphabet, calls), graph.has_expanded(0, expanded, alphabet, true)
+  require has_state_of(graph, calls[..calls.size - 1], expanded)
+  claim has_state_of(graph, calls, graph.states.added.size)
+}
+
+proof fn disagreement_follows(
+  graph: Graph,
+  alphabet: [Call],
+  expanded: Int,
+  wants_states: Bool,
+  calls: [Call],
+) {
+  require calls.size > 0,
+    is_over(alphabet, calls),
+    graph.has_expanded(0, expanded, alphabet, wants_states)
+  require has_state_of(graph, calls[..calls.size - 1], expanded)
+  claim if shown_reduced(graph.states.added[0], calls) is some(disagreement) {
+    graph.found.has(disagreement)
+  }
 }

@@ -1,5 +1,6 @@
 import ./alphabet { calls_over }
 import ./call { Verb }
+import ./disagreement { Disagreement }
 import ./file_system { Capacity }
 import ./model { Model }
 import ./options { Setup }

@@ -1,0 +1,244 @@
+// The states and disagreements that a search has found, and the move that first led to each.
+import parallel
+import ./call { Call }
+import ./disagreement { Disagreement }
+import ./pair { Pair }
+import ./sequence { reduced_effect }
+import ./states { States }
+
+// A call, by its position in the alphabet, made in a state.
+pub data Move { state: u32, call: u16 }
+
+// What one state leads to that wasn't known when it was expanded.
+pub data News { states: List<(Pair, Move)> = [], disagreements: List<(Disagreement, Move)> = [] }
+
+pub type Graph {
+  pub readonly states: States,
+  // Item n is the move that first reached state n + 1.
+  arrivals: List<Move> = [],
+  pub readonly found: Map<Disagreement, Move> = Map(),
+  // How many calls lead to each state, by those moves.
+  pub readonly distances: ProofOnly<List<Int>> = proof_only([0]),
+}
+  claim @distances.size == @states.added.size == @arrivals.size + 1 and @distances[0] == 0
+  claim every n, move in @arrivals {
+    move.state <= n and @distances[n + 1] == @distances[move.state] + 1
+  }
+  claim every n, distance in @distances { 0 <= distance <= n }
+  claim every _, move in @found { move.state < @distances.size }
+
+pub fn Graph.new(start: Pair) -> Graph {
+  claim result.states.added == [start] and result.distances == [0] and result.found.size == 0
+
+  Graph { states: States.new(start) }
+}
+
+// The graph has the disagreement that this call shows, or the state that it reaches if that's
+// wanted.
+pub spec fn Graph.has_effect(self, before: Pair, call: Call, wants_states: Bool) -> Bool {
+  match reduced_effect(before, call) {
+    some(:differs(disagreement)) => @found.has(disagreement)
+    some(:agrees(after)) => not wants_states or @states.added.has(after)
+    none => true
+  }
+}
+
+pub spec fn News.has_effect(self, before: Pair, call: Call) -> Bool {
+  match reduced_effect(before, call) {
+    some(:differs(disagreement)) => any item in @disagreements { item.0 == disagreement }
+    some(:agrees(after)) => any item in @states { item.0 == after }
+    none => true
+  }
+}
+
+pub spec fn News.is_from(self, state: Int) -> Bool {
+  (every item in @states { item.1.state == state })
+    and (every item in @disagreements { item.1.state == state })
+}
+
+// Nothing that the earlier graph had is changed, and nothing that's new is more than `length` calls
+// from the start.
+pub spec fn Graph.extends(self, earlier: Graph, length: Int) -> Bool {
+  earlier.states.added.is_prefix_of(@states.added)
+    and earlier.distances.is_prefix_of(@distances)
+    and (every disagreement, move in earlier.found { @found.get(disagreement) == move })
+    and (every n in earlier.distances.size..@distances.size { @distances[n] <= length })
+    and (every disagreement, move in @found {
+      earlier.found.has(disagreement) or @distances[move.state] < length
+    })
+}
+
+pub fn Graph.expand(self, state: Size, alphabet: [Call], wants_states: Bool) -> News {
+  claim result.is_from(state) and @is_completed_by(result, state, alphabet, wants_states)
+
+  before = @states.get(state)
+  var news = News {}, pair = copy before
+  for index, call in alphabet {
+    invariant pair == before and news.is_from(state)
+    invariant every done in alphabet[..index] {
+      @has_effect(before, done, wants_states) or news.has_effect(before, done)
+    }
+
+    move = Move { state: u32(state), call: u16(index) }
+    step = pair.perform(call)
+    if not step.is_agreed() {
+      disagreement = Disagreement.of(before, step)
+      if not @found.has(disagreement) { news.disagreements.push((disagreement, move)) }
+    } else if not step.left.may_follow_change() {
+      continue  // Most calls end here, and the pair is ready for the next one as it is.
+    } else if wants_states and pair != before {
+      reached = pair.canonical()
+      if not @states.has(reached) { news.states.push((reached, move)) }
+    }
+
+    pair = copy before
+  }
+
+  news
+}
+
+pub fn Graph.record(edit self, news: News, from: ProofOnly<Size>) {
+  proved require from < @distances.size and news.is_from(from)
+  claim @extends(old self, (old @distances)[from] + 1)
+  claim every item in news.disagreements { @found.has(item.0) }
+  claim every item in news.states { @states.added.has(item.0) }
+
+  spec length = @distances[from] + 1
+  for index, (disagreement, move) in news.disagreements {
+    invariant @extends(old self, length)
+    invariant every item in news.disagreements[..index] { @found.has(item.0) }
+
+    _ = @found.get_or_insert(disagreement, move)
+  }
+
+  spec found = @found
+  for index, (pair, move) in news.states {
+    invariant @extends(old self, length) and identical(@found, found)
+    invariant every item in news.states[..index] { @states.added.has(item.0) }
+
+    if @states.add(pair) {
+      @arrivals.push(move)
+      @distances = proof_only(@distances + [@distances[move.state] + 1])
+    }
+  }
+}
+
+pub fn Graph.calls_ending_with(self, last: Move, alphabet: [Call]) -> List<Call> {
+  proved require last.state < @distances.size
+  claim result.size == @distances[last.state] + 1
+  claim every call in result { alphabet.has(call) }
+
+  var calls: List<Call> = [alphabet[last.call]], move = last
+  while move.state != 0 {
+    invariant move.state < @distances.size
+    invariant calls.size + @distances[move.state] == @distances[last.state] + 1
+
+    move = @arrivals[move.state - 1]
+    calls.push(alphabet[move.call])
+  }
+
+  calls.reverse()
+  calls
+}
+
+// Every call has been tried in the states from `first` up to `end`.
+pub spec fn Graph.has_expanded(
+  self,
+  first: Int,
+  end: Int,
+  alphabet: [Call],
+  wants_states: Bool,
+) -> Bool {
+  0 <= first and end <= @states.added.size and every state in first..end {
+    every call in alphabet { @has_effect(@states.added[state], call, wants_states) }
+  }
+}
+
+// Tries every call in `count` states from `first` on. They're expanded on all cores, which only
+// read the graph. What they found is then recorded in order, on one, so the graph is the same on
+// any number of cores.
+pub fn Graph.expand_batch(
+  edit self,
+  first: Size,
+  count: Size,
+  alphabet: [Call],
+  wants_states: Bool,
+  length: ProofOnly<Int>,
+) {
+  proved require first + count <= @distances.size
+  proved require every state in first..first + count { @distances[state] < length }
+  claim @extends(old self, length)
+  claim @has_expanded(first, first + count, alphabet, wants_states)
+
+  batch = parallel.filled_by(count, i => @expand(first + i, alphabet, wants_states))
+  prove every i, news in batch { news.is_from(first + i) }
+  prove every i, news in batch {
+    (old self).is_completed_by(news, first + i, alphabet, wants_states)
+  }
+
+  for i, news in batch {
+    invariant @extends(old self, length)
+    invariant @has_expanded(first, first + i, alphabet, wants_states)
+
+    spec before = self
+    @record(news, proof_only(first + i))
+    proof extends_twice(old self, before, self, length, before.distances[first + i] + 1)
+    proof stays_expanded(
+      before,
+      self,
+      before.distances[first + i] + 1,
+      first,
+      first + i,
+      alphabet,
+      wants_states,
+    )
+    proof news_completes(old self, self, length, news, first + i, alphabet, wants_states)
+  }
+}
+
+spec fn Graph.is_completed_by(
+  self,
+  news: News,
+  state: Int,
+  alphabet: [Call],
+  wants_states: Bool,
+) -> Bool {
+  0 <= state < @states.added.size and every call in alphabet {
+    @has_effect(@states.added[state], call, wants_states)
+      or news.has_effect(@states.added[state], call)
+  }
+}
+
+pub proof fn extends_twice(first: Graph, second: Graph, third: Graph, length: Int, shorter: Int) {
+  require second.extends(first, length), third.extends(second, shorter), shorter <= length
+  claim third.extends(first, length)
+}
+
+pub proof fn stays_expanded(
+  earlier: Graph,
+  later: Graph,
+  length: Int,
+  first: Int,
+  end: Int,
+  alphabet: [Call],
+  wants_states: Bool,
+) {
+  require later.extends(earlier, length), earlier.has_expanded(first, end, alphabet, wants_states)
+  claim later.has_expanded(first, end, alphabet, wants_states)
+}
+
+proof fn news_completes(
+  earlier: Graph,
+  later: Graph,
+  length: Int,
+  news: News,
+  state: Int,
+  alphabet: [Call],
+  wants_states: Bool,
+) {
+  require later.extends(earlier, length),
+    earlier.is_completed_by(news, state, alphabet, wants_states)
+  require every item in news.disagreements { later.found.has(item.0) }
+  require every item in news.states { later.states.added.has(item.0) }
+  claim later.has_expanded(state, state + 1, alphabet, wants_states)
+}
