@@ -43,7 +43,7 @@ pub type Example { pub readonly steps: List<Step>, pub readonly disagreement: Di
 // call is the first on which the sides differ.
 pub fn Example.by_running(blank: Pair, calls: [Call]) -> Example? {
   claim if result is some(example) { example.is_reproduced_from(blank) }
-  claim if result is some(example) { example.steps.map(step => step.call) == calls }
+  claim if result is some(example) { example.calls() == calls }
 
   steps = blank.transcript(calls)
   last = steps.find_where(step => not step.is_agreed()) else return none
@@ -55,8 +55,10 @@ pub fn Example.by_running(blank: Pair, calls: [Call]) -> Example? {
 // Making the example's calls on this pair gives just the answers that the example shows, and its
 // last call has the disagreement that the example names.
 pub spec fn Example.is_reproduced_from(self, blank: Pair) -> Bool {
-  calls = @steps.map(step => step.call)
+  calls = @calls()
   last = @steps.size - 1
   blank.transcript(calls) == @steps
     and @disagreement == Disagreement.of(blank.after(calls[..last]), @steps[last])
 }
+
+pub spec fn Example.calls(self) -> [Call] { @steps.map(step => step.call) }

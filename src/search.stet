@@ -1,10 +1,12 @@
 // Explores call sequences breadth first. States are expanded in the order they were found, so the
 // first sequence that reaches a state or a disagreement is one of the shortest that do.
 import ./call { Call }
-import ./disagreement { Example }
-import ./graph { Graph, extends_twice, stays_expanded }
+import ./disagreement { Disagreement, Example }
+import ./graph { Graph, Move, extends_twice, stays_expanded }
 import ./pair { Pair }
-import ./sequence { is_over, reached_reduced, reduced, shown_reduced }
+import ./sequence {
+  is_over, reached_reduced, reduced, search_sees_it, shown, shown_reduced, stays_faithful,
+}
 
 pub type Depth = Int where it >= 1
 type BatchSize = Int where it >= 1
@@ -135,13 +137,100 @@ pub fn Search.disagreement_count(self) -> Size { @graph.found.size }
 pub fn Search.examples(self) -> List<Example> {
   claim result.size == @graph.found.size
   claim every example in result { example.is_reproduced_from(@blank) }
+  claim every example in result {
+    is_over(@alphabet, example.calls()) and example.steps.size <= @depth
+  }
 
-  @graph.found.map((disagreement, move) => {
-    example = Example.by_running(@blank, @graph.calls_ending_with(move, @alphabet))
-      else panic("a sequence that the search found doesn't reproduce")
-    if example.disagreement != disagreement { panic("a sequence shows another disagreement") }
-    example
-  })
+  // No disagreement is listed twice.
+  claim every j in 0..result.size {
+    every i in 0..j { result[i].disagreement != result[j].disagreement }
+  }
+
+  // No disagreement within the depth is left out, and none at all if the search is exhausted.
+  claim every calls: List<Call> {
+    if @can_show(calls) and (calls.size <= @depth or @is_exhausted()) {
+      any example in result { shown(@blank, calls) == example.disagreement }
+    }
+  }
+
+  // No shorter sequence shows an example's disagreement.
+  claim every calls: List<Call> {
+    every example in result {
+      if @can_show(calls) and shown(@blank, calls) == example.disagreement {
+        calls.size >= example.steps.size
+      }
+    }
+  }
+
+  prove every calls: List<Call> { @accounts_for(calls) } by { accounts_for_all(self, calls) }
+
+  examples = @graph.found.map((disagreement, move) => @example_of(disagreement, move))
+  prove every i, example in examples {
+    example.disagreement == @graph.found.key_at(i)
+      and example.steps.size == @graph.distances[@graph.found.value_at(i).state] + 1
+  }
+
+  prove every example in examples {
+    @graph.found.get(example.disagreement) is some(move)
+      and example.steps.size == @graph.distances[move.state] + 1
+  }
+
+  prove every disagreement, _ in @graph.found {
+    any example in examples { example.disagreement == disagreement }
+  }
+
+  examples
+}
+
+fn Search.example_of(self, disagreement: Disagreement, move: Move) -> Example {
+  proved require move.state < @graph.distances.size
+  claim result.disagreement == disagreement and result.is_reproduced_from(@blank)
+  claim is_over(@alphabet, result.calls()) and result.steps.size == @graph.distances[move.state] + 1
+
+  example = Example.by_running(@blank, @graph.calls_ending_with(move, @alphabet))
+    else panic("a sequence that the search found doesn't reproduce")
+  if example.disagreement != disagreement { panic("a sequence shows another disagreement") }
+  example
+}
+
+// The calls are from the alphabet, and show a disagreement on the real volumes. The canonical form
+// is faithful along the way, which is the part that's only tested.
+spec fn Search.can_show(self, calls: [Call]) -> Bool {
+  is_over(@alphabet, calls) and shown(@blank, calls) is not none and stays_faithful(@blank, calls)
+}
+
+spec fn Search.accounts_for(self, calls: [Call]) -> Bool {
+  if @can_show(calls)
+      and (calls.size <= @depth or @is_exhausted())
+      and shown(@blank, calls) is some(disagreement) {
+    @graph.found.get(disagreement) is some(move) and @graph.distances[move.state] < calls.size
+  } else {
+    true
+  }
+}
+
+proof fn accounts_for_all(search: Search, calls: List<Call>) {
+  require calls.size <= 1 << 48
+  claim search.accounts_for(calls)
+
+  if not search.can_show(calls) { return }
+  search_sees_it(search.blank, search.graph.states.added[0], calls)
+  if calls.size <= search.depth {
+    covers_one(search.graph, search.alphabet, search.depth, search.expanded, calls)
+  } else if search.is_exhausted() {
+    closed_has_all(search.graph, search.alphabet, calls[..calls.size - 1])
+    disagreement_follows(search.graph, search.alphabet, search.expanded, true, calls)
+  }
+}
+
+proof fn closed_has_all(graph: Graph, alphabet: [Call], calls: [Call]) {
+  require is_over(alphabet, calls), graph.has_expanded(0, graph.states.added.size, alphabet, true)
+  claim has_state_of(graph, calls, graph.states.added.size)
+
+  if calls.size > 0 {
+    closed_has_all(graph, alphabet, calls[..calls.size - 1])
+    state_follows(graph, alphabet, graph.states.added.size, calls)
+  }
 }
 
 proof fn covers_next_level(

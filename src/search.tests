@@ -1,6 +1,5 @@
 import ./alphabet { calls_over }
 import ./call { Verb }
-import ./disagreement { Disagreement }
 import ./file_system { Capacity }
 import ./model { Model }
 import ./options { Setup }

@@ -16,6 +16,20 @@ pub fn effect(before: Pair, call: Call) -> Effect? {
   if step.left == step.right { :agrees(after) } else { :differs(Disagreement.of(before, step)) }
 }
 
+// What the calls make of the volumes, or none if the sides differ on one.
+pub spec fn reached(blank: Pair, calls: [Call]) -> Pair? {
+  last = calls.last() else return blank
+  before = try reached(blank, calls[..calls.size - 1])
+  if effect(before, last) is some(:agrees(after)) { after } else { none }
+}
+
+// The disagreement that the calls show, if the last is the first on which the sides differ.
+pub spec fn shown(blank: Pair, calls: [Call]) -> Disagreement? {
+  last = try calls.last()
+  before = try reached(blank, calls[..calls.size - 1])
+  if effect(before, last) is some(:differs(found)) { found } else { none }
+}
+
 pub fn reduced(pair: Pair) -> Pair? { pair.canonical() }
 
 // What a call does in a search, which puts whatever has changed in canonical form.
@@ -36,6 +50,36 @@ pub spec fn shown_reduced(start: Pair, calls: [Call]) -> Disagreement? {
   last = try calls.last()
   before = try reached_reduced(start, calls[..calls.size - 1])
   if reduced_effect(before, last) is some(:differs(found)) { found } else { none }
+}
+
+// Returns whether the call does the same to the pair's canonical form as to the pair. That this is
+// always true is only tested, and it's all that the proofs take for granted about the designs.
+pub fn is_faithful(pair: Pair, call: Call) -> Bool? {
+  expected: Effect = match try effect(pair, call) {
+    :agrees(after) => :agrees(after.canonical())
+    :differs(found) => :differs(found)
+  }
+
+  (try reduced_effect(pair.canonical(), call)) == expected
+}
+
+// The canonical form is faithful at each of these calls.
+pub spec fn stays_faithful(blank: Pair, calls: [Call]) -> Bool {
+  last = calls.last() else return true
+  earlier = calls[..calls.size - 1]
+  stays_faithful(blank, earlier)
+    and (if reached(blank, earlier) is some(pair) { is_faithful(pair, last) == true } else { true })
+}
+
+pub proof fn search_sees_it(blank: Pair, start: Pair, calls: [Call]) {
+  require reduced(blank) == start, stays_faithful(blank, calls)
+  claim if reached(blank, calls) is some(pair) {
+    reduced(pair) is some(form) and reached_reduced(start, calls) == form
+  }
+
+  claim if shown(blank, calls) is some(found) { shown_reduced(start, calls) == found }
+
+  if calls.size > 0 { search_sees_it(blank, start, calls[..calls.size - 1]) }
 }
 
 pub spec fn is_over(alphabet: [Call], calls: [Call]) -> Bool {
