@@ -3,6 +3,7 @@ import ./answer { Answer }
 import ./call { Call }
 import ./file_system { Refusal }
 import ./pair { Pair, Step }
+import ./sequence
 import ./situation { Situation }
 
 // The kind of an answer, without its numbers, names and bytes.
@@ -44,6 +45,9 @@ pub type Example { pub readonly steps: List<Step>, pub readonly disagreement: Di
 pub fn Example.by_running(blank: Pair, calls: [Call]) -> Example? {
   claim if result is some(example) { example.is_reproduced_from(blank) }
   claim if result is some(example) { example.calls() == calls }
+
+  // So the claims about what sequences show mean the same thing as a replay does.
+  claim if result is some(example) { sequence.shown(blank, calls) == example.disagreement }
 
   steps = blank.transcript(calls)
   last = steps.find_where(step => not step.is_agreed()) else return none

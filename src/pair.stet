@@ -3,6 +3,7 @@ import ./answer { Answer }
 import ./call { Call }
 import ./file_system { Capacity }
 import ./options { Setup }
+import ./sequence { follows, reached }
 import ./volume { Volume }
 
 pub data Pair { left: Volume, right: Volume }
@@ -20,15 +21,28 @@ pub fn Pair.perform(edit self, call: Call) -> Step {
 
 pub fn Pair.replay(edit self, calls: [Call]) -> List<Step> {
   claim result.map(step => step.call) == calls
+  claim follows(old self, calls, result)
+  claim if reached(old self, calls) is some(pair) { self == pair }
 
   var steps = List<Step>()
-  for call in calls { steps.push(@perform(call)) }
+  for at, call in calls {
+    invariant steps.size == at and follows(old self, calls, steps)
+    invariant if every step in steps { step.left == step.right } {
+      reached(old self, calls[..at]) == self
+    }
+
+    invariant if reached(old self, calls[..at]) is some(pair) { self == pair }
+
+    steps.push(@perform(call))
+  }
+
   steps
 }
 
 // Returns what the calls would be answered, and leaves the pair as it is.
 pub fn Pair.transcript(self, calls: [Call]) -> List<Step> {
   claim result.map(step => step.call) == calls
+  claim follows(self, calls, result)
 
   var pair = copy self
   pair.replay(calls)
@@ -36,6 +50,8 @@ pub fn Pair.transcript(self, calls: [Call]) -> List<Step> {
 
 // Returns what the calls would make of the pair.
 pub fn Pair.after(self, calls: [Call]) -> Pair {
+  claim if reached(self, calls) is some(pair) { result == pair }
+
   var pair = copy self
   _ = pair.replay(calls)
   pair

@@ -5,7 +5,7 @@
 // ordinary functions here have one.
 import ./call { Call }
 import ./disagreement { Disagreement }
-import ./pair { Pair }
+import ./pair { Pair, Step }
 
 pub type Effect = differs(Disagreement) | agrees(Pair)
 
@@ -28,6 +28,20 @@ pub spec fn shown(blank: Pair, calls: [Call]) -> Disagreement? {
   last = try calls.last()
   before = try reached(blank, calls[..calls.size - 1])
   if effect(before, last) is some(:differs(found)) { found } else { none }
+}
+
+pub fn step_from(before: Pair, call: Call) -> Step? {
+  var after = copy before
+  after.perform(call)
+}
+
+// Up to the first that the sides differ on, these are the steps that the calls take.
+pub spec fn follows(blank: Pair, calls: [Call], steps: [Step]) -> Bool {
+  steps.size <= calls.size and every i, step in steps {
+    if every earlier in steps[..i] { earlier.left == earlier.right } {
+      reached(blank, calls[..i]) is some(before) and step_from(before, calls[i]) == step
+    }
+  }
 }
 
 pub fn reduced(pair: Pair) -> Pair? { pair.canonical() }
