@@ -1,11 +1,11 @@
 // The text that the command prints.
-import ./alphabet { NameCount }
+import ./alphabet { NameCount, calls_over }
 import ./call { Name, Verb }
 import ./disagreement { Disagreement, Example, Outcome }
 import ./disk { block_size }
 import ./file_system { Capacity }
 import ./options { Setup }
-import ./pair { Step }
+import ./pair { Pair, Step }
 import ./search { Search }
 import ./topic { Topic }
 
@@ -21,6 +21,9 @@ pub data Scope {
 }
 
 pub fn search_report(scope: Scope, search: Search) -> Text {
+  // The search was of the volumes and the calls that the report says it was.
+  proved require search.blank == Pair.blank(scope.left, scope.right, scope.capacity)
+  proved require search.alphabet == calls_over(scope.name_count, scope.verbs)
   claim result.contains("Depth:  {search.depth},")
 
   examples = search.examples()
@@ -42,6 +45,9 @@ fn scope_lines(scope: Scope) -> Text {
 }
 
 fn depth_line(search: Search) -> Text {
+  claim result.starts_with("Depth:  {search.depth},")
+  claim result.ends_with("longer sequences show nothing more.\n") == search.is_exhausted()
+
   states = search.expanded.with_noun("state", "states")
   beyond = if search.is_exhausted() {
     "No new state was left, so longer sequences show nothing more."
