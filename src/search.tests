@@ -51,6 +51,33 @@ test "trying every sequence finds nothing more, and nothing shorter" (
   expect lengths(searched(blank, alphabet, 3)) == shortest
 }
 
+// Tries the sequences a length at a time, with no canonical form. It only leaves out those that
+// lead to the very same bytes as an earlier one.
+test "a search of every layout finds nothing more, and nothing shorter" (
+  left: Setup,
+  right: Setup,
+  capacity: Capacity,
+) {
+  blank = Pair.blank(left, right, capacity)
+  alphabet = calls_over(2, Verb.all)
+  var shortest = Map<Disagreement, Int>(), seen = Set.of([blank]), level: List<Pair> = [blank]
+  for length in 1..=5 {
+    for pair in replace(edit level, []) {
+      for call in alphabet {
+        var next = pair
+        step = next.perform(call)
+        if step.left != step.right {
+          _ = shortest.get_or_insert(Disagreement.of(pair, step), length)
+        } else if next != pair and length < 5 and seen.add(next) {
+          level.push(next)
+        }
+      }
+    }
+  }
+
+  expect lengths(searched(blank, alphabet, 5)) == shortest
+}
+
 data ModelFindings { examples: Map<Disagreement, List<Step>>, expanded: Int }
 
 // A plain breadth-first search of the models, which know nothing of block numbers, and name their

@@ -1,3 +1,5 @@
+import ./alphabet { calls_over }
+import ./call { Verb }
 import ./model { Model }
 import ./options { Design }
 import ./scripts { calls_in, random_calls }
@@ -55,6 +57,33 @@ test "canonical forms are equal just when their models are" (
     form = volume.canonical()
     expect models.get_or_insert(form, model) == model
     expect forms.get_or_insert(model, form) == form
+  }
+}
+
+// No sequence is left out, of any length, since this goes on until it meets no new layout.
+test "in a small world, every layout answers as the model and its own canonical form do" {
+  set_time_limit(120s)
+  options =
+    each("", ",rename=files,unlink=revoke,full=spill", ",rename=refuse,unlink=refuse,full=refuse")
+  setup = Setup.read("{each(Design.all).name}{options}") else panic("a bad setup")
+  capacity = Capacity { blocks: 2, records: 2 }
+  alphabet = calls_over(2, Verb.all)
+  var layouts = Set.of([(Volume.blank(setup, capacity), Model { setup, capacity })]), tried = 0
+  while tried < layouts.size {
+    (before, model_before) = copy layouts.key_at(tried)
+    form_before = before.canonical()
+    expect form_before.canonical() == form_before
+    for call in alphabet {
+      expect before.situation(call) == model_before.situation(call)
+      var volume = before, form = copy form_before, model = model_before
+      answer = volume.perform(call)
+      expect answer == model.perform(call) and answer == form.perform(call)
+      if volume == before and form == form_before and model == model_before { continue }
+      expect form.canonical() == volume.canonical()
+      layouts.add((volume, model))
+    }
+
+    tried += 1
   }
 }
 
