@@ -1,4 +1,6 @@
 // The states and disagreements that a search has found, and the move that first led to each.
+part proofs/graph
+
 import parallel
 import ./call { Call }
 import ./disagreement { Disagreement }
@@ -10,7 +12,7 @@ import ./states { States }
 pub data Move { state: u32, call: u16 }
 
 // What one state leads to that wasn't known when it was expanded.
-pub data News { states: List<(Pair, Move)> = [], disagreements: List<(Disagreement, Move)> = [] }
+data News { states: List<(Pair, Move)> = [], disagreements: List<(Disagreement, Move)> = [] }
 
 pub type Graph {
   pub readonly states: States,
@@ -43,19 +45,6 @@ pub spec fn Graph.has_effect(self, before: Pair, call: Call, wants_states: Bool)
   }
 }
 
-pub spec fn News.has_effect(self, before: Pair, call: Call) -> Bool {
-  match reduced_effect(before, call) {
-    some(:differs(disagreement)) => any item in @disagreements { item.0 == disagreement }
-    some(:agrees(after)) => any item in @states { item.0 == after }
-    none => true
-  }
-}
-
-pub spec fn News.is_from(self, state: Int) -> Bool {
-  (every item in @states { item.1.state == state })
-    and (every item in @disagreements { item.1.state == state })
-}
-
 // Nothing that the earlier graph had is changed, and nothing that's new is more than `length` calls
 // from the start.
 pub spec fn Graph.extends(self, earlier: Graph, length: Int) -> Bool {
@@ -68,7 +57,7 @@ pub spec fn Graph.extends(self, earlier: Graph, length: Int) -> Bool {
     })
 }
 
-pub fn Graph.expand(self, state: Size, alphabet: [Call], wants_states: Bool) -> News {
+fn Graph.expand(self, state: Size, alphabet: [Call], wants_states: Bool) -> News {
   claim result.is_from(state) and @is_completed_by(result, state, alphabet, wants_states)
 
   before = @states.get(state)
@@ -97,25 +86,20 @@ pub fn Graph.expand(self, state: Size, alphabet: [Call], wants_states: Bool) -> 
   news
 }
 
-pub fn Graph.record(edit self, news: News, from: ProofOnly<Size>) {
+fn Graph.record(edit self, news: News, from: ProofOnly<Size>) {
   proved require from < @distances.size and news.is_from(from)
   claim @extends(old self, (old @distances)[from] + 1)
   claim every item in news.disagreements { @found.has(item.0) }
   claim every item in news.states { @states.added.has(item.0) }
 
   spec length = @distances[from] + 1
-  for index, (disagreement, move) in news.disagreements {
+  for (disagreement, move) in news.disagreements {
     invariant @extends(old self, length)
-    invariant every item in news.disagreements[..index] { @found.has(item.0) }
 
     _ = @found.get_or_insert(disagreement, move)
   }
 
-  spec found = @found
-  for index, (pair, move) in news.states {
-    invariant @extends(old self, length) and identical(@found, found)
-    invariant every item in news.states[..index] { @states.added.has(item.0) }
-
+  for (pair, move) in news.states {
     if @states.add(pair) {
       @arrivals.push(move)
       @distances = proof_only(@distances + [@distances[move.state] + 1])
@@ -130,7 +114,6 @@ pub fn Graph.calls_ending_with(self, last: Move, alphabet: [Call]) -> List<Call>
 
   var calls: List<Call> = [alphabet[last.call]], move = last
   while move.state != 0 {
-    invariant move.state < @distances.size
     invariant calls.size + @distances[move.state] == @distances[last.state] + 1
 
     move = @arrivals[move.state - 1]
@@ -171,74 +154,12 @@ pub fn Graph.expand_batch(
   claim @has_expanded(first, first + count, alphabet, wants_states)
 
   batch = parallel.filled_by(count, i => @expand(first + i, alphabet, wants_states))
-  prove every i, news in batch { news.is_from(first + i) }
-  prove every i, news in batch {
-    (old self).is_completed_by(news, first + i, alphabet, wants_states)
-  }
-
   for i, news in batch {
-    invariant @extends(old self, length)
-    invariant @has_expanded(first, first + i, alphabet, wants_states)
-
     spec before = self
+    spec reach = @distances[first + i] + 1
     @record(news, proof_only(first + i))
-    proof extends_twice(old self, before, self, length, before.distances[first + i] + 1)
-    proof stays_expanded(
-      before,
-      self,
-      before.distances[first + i] + 1,
-      first,
-      first + i,
-      alphabet,
-      wants_states,
-    )
+    proof extends_twice(old self, before, self, length, reach)
+    proof stays_expanded(before, self, reach, first, first + i, alphabet, wants_states)
     proof news_completes(old self, self, length, news, first + i, alphabet, wants_states)
   }
-}
-
-spec fn Graph.is_completed_by(
-  self,
-  news: News,
-  state: Int,
-  alphabet: [Call],
-  wants_states: Bool,
-) -> Bool {
-  0 <= state < @states.added.size and every call in alphabet {
-    @has_effect(@states.added[state], call, wants_states)
-      or news.has_effect(@states.added[state], call)
-  }
-}
-
-pub proof fn extends_twice(first: Graph, second: Graph, third: Graph, length: Int, shorter: Int) {
-  require second.extends(first, length), third.extends(second, shorter), shorter <= length
-  claim third.extends(first, length)
-}
-
-pub proof fn stays_expanded(
-  earlier: Graph,
-  later: Graph,
-  length: Int,
-  first: Int,
-  end: Int,
-  alphabet: [Call],
-  wants_states: Bool,
-) {
-  require later.extends(earlier, length), earlier.has_expanded(first, end, alphabet, wants_states)
-  claim later.has_expanded(first, end, alphabet, wants_states)
-}
-
-proof fn news_completes(
-  earlier: Graph,
-  later: Graph,
-  length: Int,
-  news: News,
-  state: Int,
-  alphabet: [Call],
-  wants_states: Bool,
-) {
-  require later.extends(earlier, length),
-    earlier.is_completed_by(news, state, alphabet, wants_states)
-  require every item in news.disagreements { later.found.has(item.0) }
-  require every item in news.states { later.states.added.has(item.0) }
-  claim later.has_expanded(state, state + 1, alphabet, wants_states)
 }

@@ -26,7 +26,6 @@ pub fn Pair.replay(edit self, calls: [Call]) -> List<Step> {
 
   var steps = List<Step>()
   for at, call in calls {
-    invariant steps.size == at and follows(old self, calls, steps)
     invariant if every step in steps { step.left == step.right } {
       reached(old self, calls[..at]) == self
     }

@@ -85,6 +85,7 @@ pub spec fn stays_faithful(blank: Pair, calls: [Call]) -> Bool {
     and (if reached(blank, earlier) is some(pair) { is_faithful(pair, last) == true } else { true })
 }
 
+// So a search, which only meets canonical forms, sees what the real volumes would show.
 pub proof fn search_sees_it(blank: Pair, start: Pair, calls: [Call]) {
   require reduced(blank) == start, stays_faithful(blank, calls)
   claim if reached(blank, calls) is some(pair) {

@@ -6,7 +6,6 @@ import ./disk { Block, disk_blocks }
 import ./mount { Handle }
 import ./pair { Pair }
 import ./row_set { RowSet }
-import ./volume { frame_and_parts_decide }
 
 const widest_row = 1 + 2 * disk_blocks
 
@@ -64,7 +63,6 @@ pub fn States.get(self, number: Size) -> Pair {
   pair.right.handle() = handle_of(u16(row[0] & 0xffff))
   load_blocks(edit pair.left.blocks(), @blocks, row[1..middle])
   load_blocks(edit pair.right.blocks(), @blocks, row[middle..])
-  proof one_pair_per_row(row, @blocks, pair, @added[number], @blank)
   pair
 }
 
@@ -170,9 +168,6 @@ proof fn one_pair_per_row(row: [u32], known: Set<Block>, first: Pair, second: Pa
   require has_frame(first, blank), has_frame(second, blank)
   require spells(row, known, first), spells(row, known, second)
   claim first == second
-
-  frame_and_parts_decide(first.left, second.left, blank.left)
-  frame_and_parts_decide(first.right, second.right, blank.right)
 }
 
 proof fn row_tells_pair(states: States, row: [u32], pair: Pair) {

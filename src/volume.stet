@@ -71,13 +71,6 @@ pub fn Volume.fits_frame(self, other: Volume) -> Bool {
     and @disk().blocks[@end()..] == other.disk().blocks[@end()..]
 }
 
-// Within one frame, the blocks and the handle are all that has to be stored.
-pub proof fn frame_and_parts_decide(first: Volume, second: Volume, frame: Volume) {
-  require first.has_frame_of(frame), second.has_frame_of(frame)
-  require first.own_blocks() == second.own_blocks(), first.handle() == second.handle()
-  claim first == second
-}
-
 fn Volume.end(self) -> u8 {
   match self {
     :entries(mount) => mount.files.volume_end()
