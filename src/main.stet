@@ -41,6 +41,20 @@ SearchOptions is cli.Cli { without as "--without CALL" }
 type Calls = List<Call> where it.size > 0
 
 fn run(arguments: Arguments) -> Text {
+  // A report is of the search that was asked for.
+  claim before report.search_report(reported, search) {
+    arguments.command is :search(asked)
+      and reported.left == arguments.left
+      and reported.right == arguments.right
+      and reported.capacity.blocks == arguments.blocks
+      and reported.capacity.records == arguments.records
+      and reported.name_count == asked.names
+      and (every verb in Verb.all { reported.verbs.has(verb) != asked.without.has(verb) })
+      and (search.depth == asked.depth or (search.depth < asked.depth and search.is_exhausted()))
+  }
+
+  claim if arguments.command is :search(_) { report.search_report returned result }
+
   capacity = Capacity { blocks: arguments.blocks, records: arguments.records }
   blank = Pair.blank(arguments.left, arguments.right, capacity)
   match arguments.command {

@@ -1,8 +1,36 @@
-import ./disagreement { Disagreement }
+import ./disagreement { Disagreement, Example }
 import ./file_system { Capacity }
 import ./options { Setup }
 import ./pair { Pair }
-import ./scripts { random_calls }
+import ./scripts { calls_in, random_calls }
+
+// Returns the question that a script's disagreement is listed under.
+fn question_for(left: Str, right: Str, blocks: u8, script: Str) -> Str? {
+  capacity = Capacity { blocks, records: 4 }
+  blank = Pair.blank(try Setup.read(left), try Setup.read(right), capacity)
+  Topic.of((try Example.by_running(blank, calls_in(script))).disagreement).question
+}
+
+test "each topic's question fits its examples" {
+  expect question_for("entries", "records", 2, "create a; link a b")
+    == "Can a file have more than one name?"
+  expect question_for("records,rename=refuse", "records", 2, "create a; create b; rename a b")
+    == "What does rename do when the new name is taken?"
+  expect question_for("records,unlink=revoke", "records", 2, "create a; open a; unlink a; read")
+    == "What becomes of an open file that loses its last name?"
+  expect question_for("entries", "records", 10, "create a; truncate a 81")
+    == "How large can a file be?"
+  expect question_for("records,full=refuse", "records", 2, "create a; append a 40")
+    == "How much of a write goes in when space runs short, and what is the caller told?"
+  expect question_for(
+    "records,full=refuse",
+    "records,full=spill",
+    2,
+    "create a; append a 40; cat a",
+  ) == "What does a failed write leave behind?"
+  expect question_for("entries", "records", 2, "create a; truncate a 33")
+    == "Which other calls can run out of space?"
+}
 
 test "a topic only gets disagreements that have its cause" (
   left: Setup,
