@@ -83,13 +83,39 @@ the depth a step at a time. These times are for four cores.
 
 ## What's proved, checked and tested
 
-- **Checked on every run:** each example is run again on blank volumes, without the canonical form
-  or the shared blocks. It has to give the disagreement that the search found, at its last call and
-  no sooner, or the program stops. It's proved that no example gets past without that run, and that
-  its answers are that run's. Printing them is only tested.
-- **Proved:** a search's report states a depth, and that's the one you asked for, unless the search
-  had no state left to try sooner.
-- **Only tested:** that no shorter example exists, that no disagreement within the depth is missed,
-  and that block numbers never make one. The search is compared with trying every sequence, and with
-  a plain search of a model that has no block numbers. Both designs, with every option, are compared
-  with that model on random histories, and so is the canonical form. The grouping is tested too.
+**Proved, if the canonical form is faithful,** which means that a call does the same to a state's
+canonical form as to the state. That condition is only tested. The claims are on `Search.examples`,
+and src/sequence.stet defines their terms.
+- No shorter sequence over the same calls and names shows an example's disagreement.
+- The search finds every disagreement that a sequence within the stated depth shows.
+- If a report says that longer sequences show nothing more, they don't, at any length.
+
+**Proved, with no such condition:**
+- A search is of the volumes, names and kinds of call that you asked for. It tries each call over
+  them, with the sizes above, and no other. It finds no disagreement twice.
+- Its report states a depth, and that's the one you asked for, unless no state was left sooner.
+- A call that fails changes nothing, unless it's a write under `full=spill`.
+
+These proofs are about runs that finish. None says that the program can't panic or run out of memory.
+
+**Checked on every run,** and the program stops if a check fails:
+- Each example is run again on blank volumes, without the canonical form or the shared blocks. It has
+  to give the disagreement that the search found, at its last call and no sooner. It's proved that no
+  example gets past without that run, and that its answers and its disagreement are that run's.
+- Each state that's stored or looked up has the blank volumes' options and sizes, and nothing past
+  their ends has changed. Given that, it's proved that a state comes back as it was stored, and is
+  never taken for another.
+
+**Only tested:**
+- That the canonical form is faithful. It's tried on every sequence of up to six calls in the default
+  world, on every layout of some worlds of two names and two blocks, and on long random histories with
+  any options. `slow/faithful.sh` tries every sequence of the default search, which has seven.
+- That the file systems do what this page says, and that block numbers never make a disagreement.
+  Both designs are compared with a model that has no block numbers, in the same small worlds and on
+  random histories. So are whole searches, example by example.
+- Which disagreements count as the same. The proofs use the program's own rule, and the model has a
+  separate one to compare it with.
+- That no state is counted twice, and that a report is the same on any number of cores.
+- Reading the command line, the grouping, and all of a report's text but its depth line. A script
+  replays each printed example on the volumes that its report names, and checks its heading's call
+  and outcomes.
