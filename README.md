@@ -96,26 +96,29 @@ and src/sequence.stet defines their terms.
 - Its report states a depth, and that's the one you asked for, unless no state was left sooner.
 - A call that fails changes nothing, unless it's a write under `full=spill`.
 
-These proofs are about runs that finish. None says that the program can't panic or run out of memory.
+These proofs are about runs that finish. None says that the program can't panic or run out of
+memory.
 
 **Checked on every run,** and the program stops if a check fails:
-- Each example is run again on blank volumes, without the canonical form or the shared blocks. It has
-  to give the disagreement that the search found, at its last call and no sooner. It's proved that no
-  example gets past without that run, and that its answers and its disagreement are that run's.
+- Each example is run again on blank volumes, without the canonical form or the shared blocks. It
+  has to give the disagreement that the search found, at its last call and no sooner. It's proved
+  that no example gets past without that run, and that its answers and its disagreement are that
+  run's.
 - Each state that's stored or looked up has the blank volumes' options and sizes, and nothing past
   their ends has changed. Given that, it's proved that a state comes back as it was stored, and is
   never taken for another.
 
 **Only tested:**
-- That the canonical form is faithful. It's tried on every sequence of up to six calls in the default
-  world, on every layout of some worlds of two names and two blocks, and on long random histories with
-  any options. `slow/faithful.sh` tries every sequence of the default search, which has seven.
+- That the canonical form is faithful. It's tried on every sequence of up to six calls in the
+  default world, on every layout of some worlds of two names and two blocks, and on long random
+  histories with any options. `slow/faithful.sh` tries every sequence of the default search, which
+  has seven.
 - That the file systems do what this page says, and that block numbers never make a disagreement.
   Both designs are compared with a model that has no block numbers, in the same small worlds and on
   random histories. So are whole searches, example by example.
 - Which disagreements count as the same. The proofs use the program's own rule, and the model has a
   separate one to compare it with.
 - That no state is counted twice, and that a report is the same on any number of cores.
-- Reading the command line, the grouping, and all of a report's text but its depth line. A script
-  replays each printed example on the volumes that its report names, and checks its heading's call
-  and outcomes.
+- Reading the command line, the grouping, and a report's text apart from what it says of the depth.
+  A script replays each printed example on the volumes that its report names, and checks its
+  heading's call and outcomes.
