@@ -92,12 +92,7 @@ fn Graph.record(edit self, news: News, from: ProofOnly<Size>) {
   claim every item in news.disagreements { @found.has(item.0) }
   claim every item in news.states { @states.added.has(item.0) }
 
-  spec length = @distances[from] + 1
-  for (disagreement, move) in news.disagreements {
-    invariant @extends(old self, length)
-
-    _ = @found.get_or_insert(disagreement, move)
-  }
+  for (disagreement, move) in news.disagreements { _ = @found.get_or_insert(disagreement, move) }
 
   for (pair, move) in news.states {
     if @states.add(pair) {
