@@ -104,8 +104,8 @@ memory.
   has to give the disagreement that the search found, at its last call and no sooner. It's proved
   that no example gets past without that run, and that its answers and its disagreement are that
   run's.
-- Each state that's stored or looked up has the blank volumes' options and sizes, and nothing past
-  their ends has changed. Given that, it's proved that a state comes back as it was stored, and is
+- Each state that's stored or looked up has the blank volumes' options and ends, and nothing past
+  those ends has changed. Given that, it's proved that a state comes back as it was stored, and is
   never taken for another.
 
 **Only tested:**
