@@ -32,6 +32,27 @@ test "each topic's question fits its examples" {
     == "Which other calls can run out of space?"
 }
 
+test "a write that's cut short on a half-empty volume is about a file's size" {
+  expect question_for("entries", "records", 10, "create a; append a 8; append a 40; append a 40")
+    == Topic.file_size.question
+}
+
+test "two sides with the same largest file don't disagree about a file's size" {
+  script = "create a; append a 8; append a 40; append a 40"
+  expect question_for("records,full=refuse", "records", 10, script) == Topic.full_writes.question
+}
+
+test "space that only one side keeps for an unlinked file is about that file" {
+  script = "create a; create b; append a 40; open a; unlink a; append b 40"
+  expect question_for("records,unlink=revoke", "records", 4, script) == Topic.open_files.question
+}
+
+test "space that only one side lost to a failed write is about that write" {
+  script = "create a; append a 40; append a 40; {each("mkdir b", "append a 8")}"
+  expect question_for("records,full=refuse", "records,full=spill", 4, script)
+    == Topic.failed_writes.question
+}
+
 test "a topic only gets disagreements that have its cause" (
   left: Setup,
   right: Setup,
