@@ -9,7 +9,7 @@ import ./pair { Step }
 import ./situation { Operand, Situation }
 
 // Paths are whole, as in "/a/b", and the root's is "".
-data File {
+pub data File {
   paths: List<Text>,
   bytes: List<u8> = [],
   has_block: List<Bool> = [],  // for each 16 bytes
@@ -55,7 +55,7 @@ fn Model.settle(edit self) -> Bool {
   @free_blocks() >= 0
 }
 
-fn Model.free_blocks(self) -> Int {
+pub fn Model.free_blocks(self) -> Int {
   in_files = @files.sum(file => file.has_block.count(has => has))
   @capacity.blocks + 1 - in_files - @directories.sum(directory => directory.blocks)
 }

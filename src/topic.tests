@@ -1,7 +1,8 @@
 import ./disagreement { Disagreement, Example }
 import ./file_system { Capacity }
+import ./model { Model }
 import ./options { Setup }
-import ./pair { Pair }
+import ./pair { Pair, Step }
 import ./scripts { calls_in, random_calls }
 
 // Returns the question that a script's disagreement is listed under.
@@ -53,33 +54,45 @@ test "space that only one side lost to a failed write is about that write" {
     == Topic.failed_writes.question
 }
 
+// Returns whether the two sides really differ on the topic's question, in a way that could lead to
+// this step. The models are as the step left them.
+fn has_cause(topic: Topic, step: Step, left: Model, right: Model) -> Bool {
+  (left_rules, right_rules) = (left.setup.rules, right.setup.rules)
+  answers = [step.left, step.right]
+  full_rules = [left_rules.full, right_rules.full]
+  designs_differ = left.setup.design != right.setup.design
+  lacks_space =
+    answers.has(:refused(:no_space)) or left.free_blocks() == 0 or right.free_blocks() == 0
+  meets_size_limit = answers.has(:refused(:too_large))
+    or (left.files + right.files).any(file => file.bytes.size > 80)
+  match topic {
+    :links => step.call is :link(_, _) and designs_differ
+    :replacing => step.call is :rename(_, _) and left_rules.rename != right_rules.rename
+    :open_files =>
+      left_rules.unlink != right_rules.unlink or (designs_differ and left_rules.unlink == :keep)
+    :file_size => designs_differ and meets_size_limit
+    :full_writes => step.call is :append(_, _) | :write(_)
+      and (full_rules.count(rule => rule == :short) == 1 or (designs_differ and lacks_space))
+    :failed_writes => full_rules.has(:spill) and not full_rules.has(:short)
+    :space => designs_differ and answers.has(:refused(:no_space))
+  }
+}
+
 test "a topic only gets disagreements that have its cause" (
   left: Setup,
   right: Setup,
   capacity: Capacity,
   seed: u64,
 ) {
-  var pair = Pair.blank(left, right, capacity)
+  var models = (Model { setup: left, capacity }, Model { setup: right, capacity })
   for call in random_calls(seed, 400) {
-    var next = pair
-    step = next.perform(call)
+    var next = models
+    step = Step { call, left: next.0.perform(call), right: next.1.perform(call) }
     if step.is_agreed() {
-      pair = next
+      models = next
       continue
     }
 
-    found = Disagreement.of(pair, step)
-    designs_differ = left.design != right.design
-    expect match Topic.of(found) {
-      :links => call is :link(_, _) and designs_differ
-      :replacing => call is :rename(_, _) and left.rules.rename != right.rules.rename
-      :open_files =>
-        left.rules.unlink != right.rules.unlink or (designs_differ and left.rules.unlink == :keep)
-      :file_size => left.design == :records or right.design == :records
-      :full_writes => found.left is :short_write | :refused(:no_space)
-        or found.right is :short_write | :refused(:no_space)
-      :failed_writes => left.rules.full == :spill or right.rules.full == :spill
-      :space => step.left == :refused(:no_space) or step.right == :refused(:no_space)
-    }
+    expect has_cause(Topic.of(models.0.disagreement(step)), step, next.0, next.1)
   }
 }
