@@ -22,6 +22,10 @@
 ## Other rules
 - The report is the same on every run and on any number of cores. Within a topic, shorter examples
   come first.
+- An example in which a side runs out of room is listed under the `unlink` or else the `full`
+  option's question, if giving both sides the same rule would make them agree. Sides of one design
+  are never said to differ on a file's size, or on which calls need space. An example that has two
+  causes is only listed under one.
 - A call that fails changes nothing, except for a write under `full=spill`.
 - Under `full=short`, a write of which no byte fits fails. A write of 0 bytes never runs out of space.
 - A write that fails at the largest file size says `too_large`, even if the volume is full

@@ -28,7 +28,7 @@ pub fn search_report(scope: Scope, search: Search) -> Text {
 
   examples = search.examples()
   count = examples.size.with_noun("distinct disagreement", "distinct disagreements")
-  "{scope_lines(scope)}{depth_line(search)}Found:  {count}\n{grouped(examples)}"
+  "{scope_lines(scope)}{depth_line(search)}Found:  {count}\n{grouped(examples, search.blank)}"
 }
 
 fn scope_lines(scope: Scope) -> Text {
@@ -58,10 +58,10 @@ fn depth_line(search: Search) -> Text {
   "Depth:  {search.depth}, through {states}. {beyond}\n"
 }
 
-fn grouped(examples: [Example]) -> Text {
+fn grouped(examples: [Example], blank: Pair) -> Text {
   var text = "", section = 0
   for topic in Topic.all {
-    members = examples.filter(example => Topic.of(example.disagreement) == topic)
+    members = examples.filter(example => Topic.of(example, blank) == topic)
     if members.is_empty() { continue }
     section += 1
     text.add("\n{section}. {topic.question}\n")

@@ -1,15 +1,13 @@
-import ./disagreement { Disagreement, Example }
 import ./file_system { Capacity }
 import ./model { Model }
 import ./options { Setup }
-import ./pair { Pair, Step }
 import ./scripts { calls_in, random_calls }
 
 // Returns the question that a script's disagreement is listed under.
 fn question_for(left: Str, right: Str, blocks: u8, script: Str) -> Str? {
   capacity = Capacity { blocks, records: 4 }
   blank = Pair.blank(try Setup.read(left), try Setup.read(right), capacity)
-  Topic.of((try Example.by_running(blank, calls_in(script))).disagreement).question
+  Topic.of(try Example.by_running(blank, calls_in(script)), blank).question
 }
 
 test "each topic's question fits its examples" {
@@ -22,7 +20,7 @@ test "each topic's question fits its examples" {
   expect question_for("entries", "records", 10, "create a; truncate a 81")
     == "How large can a file be?"
   expect question_for("records,full=refuse", "records", 2, "create a; append a 40")
-    == "How much of a write goes in when space runs short, and what is the caller told?"
+    == "How much of a write goes in when it doesn't all fit, and what is the caller told?"
   expect question_for(
     "records,full=refuse",
     "records,full=spill",
@@ -54,6 +52,11 @@ test "space that only one side lost to a failed write is about that write" {
     == Topic.failed_writes.question
 }
 
+test "a write can fail under full=short while it spills on the other side" {
+  script = "create a; truncate a 32; append a 40; cat a"
+  expect question_for("entries", "records,full=spill", 2, script) == Topic.failed_writes.question
+}
+
 // Returns whether the two sides really differ on the topic's question, in a way that could lead to
 // this step. The models are as the step left them.
 fn has_cause(topic: Topic, step: Step, left: Model, right: Model) -> Bool {
@@ -73,7 +76,8 @@ fn has_cause(topic: Topic, step: Step, left: Model, right: Model) -> Bool {
     :file_size => designs_differ and meets_size_limit
     :full_writes => step.call is :append(_, _) | :write(_)
       and (full_rules.count(rule => rule == :short) == 1 or (designs_differ and lacks_space))
-    :failed_writes => full_rules.has(:spill) and not full_rules.has(:short)
+    :failed_writes => full_rules.has(:spill)
+      and (full_rules.has(:refuse) or step.call is :stat(_) | :cat(_) | :read)
     :space => designs_differ and answers.has(:refused(:no_space))
   }
 }
@@ -84,15 +88,20 @@ test "a topic only gets disagreements that have its cause" (
   capacity: Capacity,
   seed: u64,
 ) {
+  blank = Pair.blank(left, right, capacity)
+  var changes = List<Call>()
   var models = (Model { setup: left, capacity }, Model { setup: right, capacity })
   for call in random_calls(seed, 400) {
     var next = models
     step = Step { call, left: next.0.perform(call), right: next.1.perform(call) }
     if step.is_agreed() {
+      if next != models { changes.push(call) }
       models = next
       continue
     }
 
-    expect has_cause(Topic.of(models.0.disagreement(step)), step, next.0, next.1)
+    example =
+      Example.by_running(blank, changes + [call]) else panic("the volumes differ from the models")
+    expect has_cause(Topic.of(example, blank), step, next.0, next.1)
   }
 }

@@ -5,7 +5,7 @@ import ./disk { Block, Disk, disk_blocks }
 import ./entries { Entries }
 import ./file_system { Capacity, FileSystem }
 import ./mount { Handle, Mount }
-import ./options { Setup }
+import ./options { Rules, Setup }
 import ./records { Records }
 import ./situation { Situation }
 
@@ -78,7 +78,7 @@ fn Volume.end(self) -> u8 {
   }
 }
 
-fn Volume.setup(self) -> Setup {
+pub fn Volume.setup(self) -> Setup {
   match self {
     :entries(mount) => Setup { design: :entries, rules: mount.rules }
     :records(mount) => Setup { design: :records, rules: mount.rules }
@@ -89,6 +89,13 @@ fn Volume.disk(self) -> read Disk {
   match self {
     :entries(mount) => mount.files.disk
     :records(mount) => mount.files.disk
+  }
+}
+
+pub fn Volume.rules(self) -> edit Rules {
+  match edit self {
+    :entries(mount) => mount.rules
+    :records(mount) => mount.rules
   }
 }
 
