@@ -50,6 +50,17 @@ test "search prints its scope, and the examples by topic" with scenarios {
   })
 }
 
+test "a report gives its sizes, since others can show more" with scenarios {
+  with_tool(() => {
+    expect run_command("replay 'create a' 'truncate a 81'").stdout
+      .contains("| right: error too_large")
+
+    printed = run_command("search --names 1 --depth 2").stdout
+    expect printed.contains("Found:  0 distinct")
+    expect printed.contains("Sizes:  8 or 40 for append and write, 0 or 24 for truncate\n")
+  })
+}
+
 test "the depth is stated even if nothing is found" with scenarios {
   with_tool(() => {
     expect run_command("search --depth 1").stdout.ends_with(
