@@ -1,3 +1,4 @@
+import ./call { Call }
 import ./pair { Pair }
 import ./scripts { calls_in }
 
@@ -48,4 +49,27 @@ test "the scope gives the blocks and the records each their own number" {
     Calls:  mkdir cat
 
     """
+}
+
+// Returns the words of each clause on the line that has this label.
+fn clauses(text: Str, label: Str) -> List<List<Text>> {
+  line = text.lines().first_where(each => each.starts_with(label)) else return []
+  line.split(',').map(clause => clause.words().map(word => Text(word)))
+}
+
+// Returns whether someone who has only read these lines would think that the call was tried.
+fn seems_tried(text: Str, call: Call) -> Bool {
+  words = "{call}".replace("/", " ").words().map(word => Text(word))
+  size_limits = clauses(text, "Sizes:").filter(clause => clause.has(words[0]))
+  clauses(text, "Calls:")[0].has(words[0]) and words[1..].all(operand => {
+    limits = if operand.to_int() is none { clauses(text, "Names:") } else { size_limits }
+    limits.all(allowed => allowed.has(operand))
+  })
+}
+
+test "a call was tried just if the report reads as if it was" (scope: Scope, other: Call) {
+  text = scope_lines(scope)
+  tried = calls_over(scope.name_count, scope.verbs)
+  expect tried.all(call => seems_tried(text, call))
+  expect seems_tried(text, other) == tried.has(other)
 }
