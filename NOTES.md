@@ -1,6 +1,10 @@
 # Notes
 
 ## Open questions
+- **Do "the same calls" have the same sizes?** We say yes, and a report gives its sizes. With any
+  size, `create a`, `truncate a 80` shows in two calls what takes the default report four, and
+  `truncate a 81` shows something that it lacks. The sizes could be an option, at the cost of many
+  more states.
 - **Does a sequence go on after a disagreement?** We say no. A sequence *shows* a disagreement if
   its last call is the first that the volumes answer differently. What follows from a difference
   that the caller has already seen would only bury the causes.
@@ -13,7 +17,7 @@
 
 ## Rules that must always hold
 1. If I run a reported sequence on blank volumes, I get the disagreement that was reported.
-2. No shorter sequence over the same calls and names shows that disagreement.
+2. No shorter sequence over the same calls, names and sizes shows that disagreement.
 3. No disagreement within the stated depth is left out.
 4. I'm never shown a difference that's only in block numbers.
 5. Every report tells me how deep the search went, even if it found nothing.

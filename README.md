@@ -66,7 +66,8 @@ A path is a name from `a` to `d`, or two, as in `a/b`. One file can be open at a
 | `open P`, `read`, `write N`, `close` | opens a file, reads it all, adds N bytes to it, or closes it |
 
 A search tries every call over the first `--names` names (3), up to `--depth` calls in a row (7). It
-writes 8 or 40 bytes, and truncates to 0 or 24. `--without CALL` leaves out a kind of call.
+writes 8 or 40 bytes, and truncates to 0 or 24. Other sizes can show a disagreement sooner, or show
+one that these don't. `--without CALL` leaves out a kind of call.
 
 ## How large a search can be
 
@@ -86,9 +87,9 @@ the depth a step at a time. These times are for four cores.
 **Proved, if the canonical form is faithful,** which means that a call does the same to a state's
 canonical form as to the state. That condition is only tested. The claims are on `Search.examples`,
 and src/sequence.stet defines their terms.
-- No shorter sequence over the same calls and names shows an example's disagreement.
-- The search finds every disagreement that a sequence within the stated depth shows.
-- If a report says that longer sequences show nothing more, they don't, at any length.
+- No shorter sequence over the report's calls, names and sizes shows an example's disagreement.
+- The search finds every disagreement that such a sequence within the stated depth shows.
+- If a report says that longer ones show nothing more, they don't, at any length.
 
 **Proved, with no such condition:**
 - A search is of the volumes, names and kinds of call that you asked for. It tries each call over

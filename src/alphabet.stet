@@ -4,10 +4,10 @@ import ./call { ByteCount, Call, FilePath, Name, Verb }
 pub type NameCount = Int where 1 <= it <= 4
 
 // Half a block, and two and a half, so that a few writes fill a volume and can stop partway.
-const write_sizes: List<ByteCount> = [8, 40]
+pub const write_sizes: List<ByteCount> = [8, 40]
 
 // Between them, these cut a file at a block's edge and inside a block, and extend one.
-const truncate_sizes: List<ByteCount> = [0, 24]
+pub const truncate_sizes: List<ByteCount> = [0, 24]
 
 // Returns every call with one of these verbs, over the first few names. Of two equally short
 // examples, the search reports the one that comes first in this order, so short paths lead.

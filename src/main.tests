@@ -26,6 +26,7 @@ test "search prints its scope, and the examples by topic" with scenarios {
     Free:   4 blocks of 16 bytes, and 4 records if the design has them
     Names:  a b
     Calls:  create mkdir unlink rmdir rename link stat cat list open read write close
+    Sizes:  8 or 40 for append and write, 0 or 24 for truncate
     Depth:  3, through 19 states. Longer sequences weren't tried.
     Found:  2 distinct disagreements
 

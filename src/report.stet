@@ -1,6 +1,6 @@
 // The text that the command prints.
-import ./alphabet { NameCount, calls_over }
-import ./call { Name, Verb }
+import ./alphabet { NameCount, calls_over, truncate_sizes, write_sizes }
+import ./call { ByteCount, Name, Verb }
 import ./disagreement { Disagreement, Example, Outcome }
 import ./disk { block_size }
 import ./file_system { Capacity }
@@ -40,9 +40,12 @@ fn scope_lines(scope: Scope) -> Text {
     Free:   {blocks} of {block_size} bytes, and {records} if the design has them
     Names:  {Name.all[..scope.name_count].map(name => name.name).join(" ")}
     Calls:  {scope.verbs.map(verb => verb.name).join(" ")}
+    Sizes:  {either(write_sizes)} for append and write, {either(truncate_sizes)} for truncate
 
     """
 }
+
+fn either(sizes: [ByteCount]) -> Text { sizes.map(size => "{size}").join(" or ") }
 
 fn depth_line(search: Search) -> Text {
   claim result.starts_with("Depth:  {search.depth},")

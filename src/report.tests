@@ -47,6 +47,7 @@ test "the scope gives the blocks and the records each their own number" {
     Free:   1 block of 16 bytes, and 7 records if the design has them
     Names:  a b c d
     Calls:  mkdir cat
+    Sizes:  8 or 40 for append and write, 0 or 24 for truncate
 
     """
 }
