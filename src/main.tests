@@ -99,6 +99,13 @@ test "a wrong command line is refused" with scenarios {
   })
 }
 
+test "too many blocks are refused with the real limit" with scenarios {
+  with_tool(() => {
+    expect run_command("search --blocks 300").stderr
+      == "fsdiff: --blocks must be 0 to 10 (see --help)\n"
+  })
+}
+
 test "output that's lost is reported" with scenarios {
   with_tool(() => {
     process = start_command("replay close")
