@@ -106,6 +106,20 @@ test "too many blocks are refused with the real limit" with scenarios {
   })
 }
 
+test "a number is taken if it's in range, and is otherwise told that range" (number: Int)
+    with scenarios {
+  (option, low, high) = each(("--blocks", 0, 10), ("--records", 0, 7), ("--names", 1, 4))
+  with_tool(() => {
+    outcome = run_command("search --depth 1 {option} {number}")
+    if low <= number <= high {
+      expect outcome.exit_code == 0
+    } else {
+      message = "fsdiff: {option} must be {low} to {high} (see --help)\n"
+      expect outcome == CommandResult { exit_code: 2, stderr: message }
+    }
+  })
+}
+
 test "output that's lost is reported" with scenarios {
   with_tool(() => {
     process = start_command("replay close")
