@@ -42,7 +42,7 @@ pub Entries is FileSystem {
 
   fn blank(capacity: Capacity) -> Entries {
     var entries = Entries { disk: Disk {} }
-    entries.disk.byte(volume_end_at) = first_data_block + capacity.blocks
+    entries.disk.byte(volume_end_at) = first_data_block + u8(capacity.blocks)
     entries.disk.byte(root_block) = end_of_chain
     entries
   }

@@ -3,8 +3,8 @@
 import ./call { ByteCount, Name }
 
 // The most that fits on the disk beside the larger design's fixed structures.
-pub type DataBlocks = u8 where 0 <= it <= 10
-pub type RecordCount = u8 where 0 <= it <= 7
+pub type DataBlocks = Int where 0 <= it <= 10
+pub type RecordCount = Int where 0 <= it <= 7
 
 // Neither counts what the root directory starts with. Only one design has records.
 pub data Capacity { blocks: DataBlocks, records: RecordCount }

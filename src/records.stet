@@ -39,8 +39,8 @@ pub Records is FileSystem {
 
   fn blank(capacity: Capacity) -> Records {
     var records = Records { disk: Disk {} }
-    records.disk.byte(record_count_at) = capacity.records
-    records.disk.byte(volume_end_at) = first_data_block + capacity.blocks
+    records.disk.byte(record_count_at) = u8(capacity.records)
+    records.disk.byte(volume_end_at) = first_data_block + u8(capacity.blocks)
     records.field(root, :kind) = directory_kind
     records.field(root, :name_count) = 1
     records.pointer(root, 0) = root_block

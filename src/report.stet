@@ -32,8 +32,8 @@ pub fn search_report(scope: Scope, search: Search) -> Text {
 }
 
 fn scope_lines(scope: Scope) -> Text {
-  blocks = Int(scope.capacity.blocks).with_noun("block", "blocks")
-  records = Int(scope.capacity.records).with_noun("record", "records")
+  blocks = scope.capacity.blocks.with_noun("block", "blocks")
+  records = scope.capacity.records.with_noun("record", "records")
   """
     Left:   {scope.left}
     Right:  {scope.right}
