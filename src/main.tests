@@ -121,8 +121,9 @@ test "a number is taken if it's in range, and is otherwise told that range" (num
 }
 
 test "output that's lost is reported" with scenarios {
+  arguments = each("replay close", "search --depth 1", "--help", "search --help")
   with_tool(() => {
-    process = start_command("replay close")
+    process = start_command(arguments)
     process.close_output()
     expect process.wait_for_exit(1m) == 3
   })
