@@ -81,8 +81,17 @@ fn show_progress(search: Search) {
   Log.line("depth {search.depth}: states {search.expanded}, found {search.disagreement_count()}")
 }
 
-fn main() -> u8 {
-  arguments = cli.read<Arguments>("fsdiff") catch e { return cli.report(e) }
-  io.write_stdout(run(arguments)) catch e { return io.report(3, "fsdiff: output was lost: {e}") }
+// Returns the exit code.
+fn print(text: Str) -> u8 {
+  io.write_stdout(text) catch e { return io.report(3, "fsdiff: output was lost: {e}") }
   0
+}
+
+fn main() -> u8 {
+  arguments = cli.read<Arguments>("fsdiff", prints_help: false) catch e {
+    if e.reason != :help { return cli.report(e) }
+    return print(e.help.map(line => "{line}\n").join(""))
+  }
+
+  print(run(arguments))
 }
