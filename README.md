@@ -89,11 +89,11 @@ canonical form as to the state. That condition is only tested. The claims are on
 and src/sequence.stet defines their terms.
 - No shorter sequence over the report's calls, names and sizes shows an example's disagreement.
 - The search finds every disagreement that such a sequence within the stated depth shows.
-- If a report says that longer ones show nothing more, they don't, at any length.
+- If a report's Depth line says that longer ones show nothing more, they don't, at any length.
 
 **Proved, with no such condition:**
-- A search is of the volumes, names and kinds of call that you asked for. It tries each call over
-  them, with the sizes above, and no other. It finds no disagreement twice.
+- A search is of the designs, options, names and kinds of call that you asked for. It tries each
+  call over them, with the sizes above, and no other. It finds no disagreement twice.
 - Its report states a depth, and that's the one you asked for, unless no state was left sooner.
 - A call that fails changes nothing, unless it's a write under `full=spill`.
 
@@ -117,9 +117,12 @@ memory.
 - That the file systems do what this page says, and that block numbers never make a disagreement.
   Both designs are compared with a model that has no block numbers, in the same small worlds and on
   random histories. So are whole searches, example by example.
+- That a blank volume has the free blocks and records that you asked for, and that each side gets
+  each call and is credited with its own answer. The proofs start from that code.
 - Which disagreements count as the same. The proofs use the program's own rule, and the model has a
   separate one to compare it with.
 - That no state is counted twice, and that a report is the same on any number of cores.
-- Reading the command line, the grouping, and a report's text apart from what it says of the depth.
-  A script replays each printed example on the volumes that its report names, and checks its
-  heading's call and outcomes.
+- That the two sides really differ on the question that an example is listed under.
+- Reading the command line, and a report's text apart from its Depth line. That includes the calls,
+  names and sizes that it gives, and that it prints every example. A script replays each printed
+  example on the volumes that its report names, and checks its heading's call and outcomes.

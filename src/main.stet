@@ -46,6 +46,8 @@ fn run(arguments: Arguments) -> Text {
     arguments.command is :search(asked)
       and reported.left == arguments.left
       and reported.right == arguments.right
+      and search.blank.left.setup() == arguments.left
+      and search.blank.right.setup() == arguments.right
       and reported.capacity.blocks == arguments.blocks
       and reported.capacity.records == arguments.records
       and reported.name_count == asked.names

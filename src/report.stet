@@ -25,6 +25,7 @@ pub fn search_report(scope: Scope, search: Search) -> Text {
   proved require search.blank == Pair.blank(scope.left, scope.right, scope.capacity)
   proved require search.alphabet == calls_over(scope.name_count, scope.verbs)
   claim result.contains("Depth:  {search.depth},")
+  claim result.contains(depth_line(search))
 
   examples = search.examples()
   count = examples.size.with_noun("distinct disagreement", "distinct disagreements")
