@@ -7,13 +7,18 @@
   more states.
 - **Does a sequence go on after a disagreement?** We say no. A sequence *shows* a disagreement if
   its last call is the first that the volumes answer differently. What follows from a difference
-  that the caller has already seen would only bury the causes.
+  that the caller has already seen would only bury the causes. So even a search that runs to its end
+  leaves out the link counts that differ after `create a`, `link a b`, `stat a`.
 - **When are two disagreements the same?** When the kind of call, what its paths named, and the two
   kinds of answer are all the same. Names, sizes and bytes don't count, and nor does whether a file
   is read or written by its path or by its handle. So if two causes end in the same disagreement,
-  only the one with the shorter sequence is shown.
+  only the one with the shorter sequence is shown. The default report never shows that an unlinked
+  file's entry can make `create` fail. Counting the cause too would make reports longer.
 - **Is the order of a listing behavior?** We say no. Like a block number, it only says where
   something was put. No call tells the free space or a directory's size either.
+- **Should a search that's interrupted or runs out of memory report the depths that it finished?**
+  We say no: it prints no report, and has to be run again with a smaller depth. It could instead
+  stop at Ctrl-C or at a limit on states.
 
 ## Rules that must always hold
 1. If I run a reported sequence on blank volumes, I get the disagreement that was reported.
@@ -42,5 +47,4 @@
 - A revoked handle fails `read` and `write` with `stale`, and still has to be closed.
 - `replay` goes on after a disagreement.
 - A search that runs out of states reports the depth at which it did, and not the one asked for.
-- If standard error is a terminal, a search prints a line there after each depth. A search that's
-  interrupted or runs out of memory prints no report.
+- If standard error is a terminal, a search prints a line there after each depth.
