@@ -1,24 +1,7 @@
 # Notes
 
 ## Open questions
-- **Do "the same calls" have the same sizes?** We say yes, and a report gives its sizes. With any
-  size, `create a`, `truncate a 80` shows in two calls what takes the default report four, and
-  `truncate a 81` shows something that it lacks. The sizes could be an option, at the cost of many
-  more states.
-- **Does a sequence go on after a disagreement?** We say no. A sequence *shows* a disagreement if
-  its last call is the first that the volumes answer differently. What follows from a difference
-  that the caller has already seen would only bury the causes. So even a search that runs to its end
-  leaves out the link counts that differ after `create a`, `link a b`, `stat a`.
-- **When are two disagreements the same?** When the kind of call, what its paths named, and the two
-  kinds of answer are all the same. Names, sizes and bytes don't count, and nor does whether a file
-  is read or written by its path or by its handle. So if two causes end in the same disagreement,
-  only the one with the shorter sequence is shown. The default report never shows that an unlinked
-  file's entry can make `create` fail. Counting the cause too would make reports longer.
-- **Is the order of a listing behavior?** We say no. Like a block number, it only says where
-  something was put. No call tells the free space or a directory's size either.
-- **Should a search that's interrupted or runs out of memory report the depths that it finished?**
-  We say no: it prints no report, and has to be run again with a smaller depth. It could instead
-  stop at Ctrl-C or at a limit on states.
+None.
 
 ## Rules that must always hold
 1. If I run a reported sequence on blank volumes, I get the disagreement that was reported.
@@ -27,8 +10,28 @@
 4. I'm never shown a difference that's only in block numbers.
 5. Every report tells me how deep the search went, even if it found nothing.
 6. The file systems do what README.md says, so a disagreement is never just a bug in one of them.
+7. If any two allowed setups disagree on a sequence over a survey's calls, names and sizes within
+   its depth, however many choices they differ in, the survey lists an example that's no longer.
+8. Every `Replay:` command prints its example's steps, on two allowed setups that differ only in its
+   section's rules.
+9. In a survey, rules 2 and 3 hold for each section: none of its pairs shows a listed disagreement
+   in fewer calls, or shows one within the stated depth that the section leaves out.
 
 ## Other rules
+- A report covers only the sizes that it states.
+- A sequence ends at its first disagreement. So even a search that runs to its end leaves out the
+  link counts that differ after `create a`, `link a b`, `stat a`.
+- Names, sizes and bytes don't make two disagreements different, and nor does whether a file is
+  reached by its path or by its handle. If two causes end in the same disagreement, `search` shows
+  only the shorter sequence. `survey` is where causes are told apart.
+- A listing's order isn't behavior. No call tells the free space or a directory's size either.
+- A run that's interrupted or runs out of memory prints no report.
+- `survey` exits with 2, and names the option, for an unknown choice or rule, an empty list, a choice
+  given twice, a rule twice in one list, or any `--left` or `--right`, even one that gives the default.
+- A survey's choices, rules and sections are in the order of README.md's tables, whatever order was
+  typed. Its pairs are ordered by design, then rename, unlink and full, and of equally short examples
+  it takes the earliest pair's. In a section, shorter examples come first, then headings in ASCII order.
+- A survey of a single setup prints its header alone, with depth 0 over 0 pairs.
 - The report is the same on every run and on any number of cores. Within a topic, shorter examples
   come first.
 - An example in which a side runs out of room is listed under the `unlink` or else the `full`
