@@ -42,10 +42,10 @@ type Calls = List<Call> where it.size > 0
 
 fn run(arguments: Arguments) -> Text {
   // A report is of the search that was asked for.
-  claim before report.search_report(reported, search) {
+  claim before report.search_report(left, right, reported, search) {
     arguments.command is :search(asked)
-      and reported.left == arguments.left
-      and reported.right == arguments.right
+      and left == arguments.left
+      and right == arguments.right
       and search.blank.left.setup() == arguments.left
       and search.blank.right.setup() == arguments.right
       and reported.capacity.blocks == arguments.blocks
@@ -63,15 +63,14 @@ fn run(arguments: Arguments) -> Text {
     :replay(calls) => blank.transcript(calls).map(step => report.step_line(step)).join("")
     :search(options) => {
       scope = Scope {
-        left: arguments.left,
-        right: arguments.right,
         capacity,
         name_count: options.names,
         verbs: Verb.all.filter(verb => not options.without.has(verb)),
       }
 
       alphabet = calls_over(scope.name_count, scope.verbs)
-      report.search_report(scope, Search.run(blank, alphabet, options.depth, show_progress))
+      search = Search.run(blank, alphabet, options.depth, show_progress)
+      report.search_report(arguments.left, arguments.right, scope, search)
     }
   }
 }

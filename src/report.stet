@@ -11,33 +11,27 @@ import ./topic { Topic }
 
 const call_width = 18
 
-// What was searched. A report repeats it, so that it can be passed on by itself.
-pub data Scope {
-  left: Setup,
-  right: Setup,
-  capacity: Capacity,
-  name_count: NameCount,
-  verbs: List<Verb>,
-}
+// What the setups were compared over. A report repeats it, so that it can be passed on by itself.
+pub data Scope { capacity: Capacity, name_count: NameCount, verbs: List<Verb> }
 
-pub fn search_report(scope: Scope, search: Search) -> Text {
+pub fn search_report(left: Setup, right: Setup, scope: Scope, search: Search) -> Text {
   // The search was of the volumes and the calls that the report says it was.
-  proved require search.blank == Pair.blank(scope.left, scope.right, scope.capacity)
+  proved require search.blank == Pair.blank(left, right, scope.capacity)
   proved require search.alphabet == calls_over(scope.name_count, scope.verbs)
   claim result.contains("Depth:  {search.depth},")
   claim result.contains(depth_line(search))
 
   examples = search.examples()
-  count = examples.size.with_noun("distinct disagreement", "distinct disagreements")
-  "{scope_lines(scope)}{depth_line(search)}Found:  {count}\n{grouped(examples, search.blank)}"
+  searched = sides_lines(left, right) + scope_lines(scope)
+  "{searched}{depth_line(search)}{found_line(examples.size)}{grouped(examples, search.blank)}"
 }
+
+fn sides_lines(left: Setup, right: Setup) -> Text { "Left:   {left}\nRight:  {right}\n" }
 
 fn scope_lines(scope: Scope) -> Text {
   blocks = scope.capacity.blocks.with_noun("block", "blocks")
   records = scope.capacity.records.with_noun("record", "records")
   """
-    Left:   {scope.left}
-    Right:  {scope.right}
     Free:   {blocks} of {block_size} bytes, and {records} if the design has them
     Names:  {Name.all[..scope.name_count].map(name => name.name).join(" ")}
     Calls:  {scope.verbs.map(verb => verb.name).join(" ")}
@@ -62,6 +56,10 @@ fn depth_line(search: Search) -> Text {
   "Depth:  {search.depth}, through {states}. {beyond}\n"
 }
 
+fn found_line(count: Int) -> Text {
+  "Found:  {count.with_noun("distinct disagreement", "distinct disagreements")}\n"
+}
+
 fn grouped(examples: [Example], blank: Pair) -> Text {
   var text = "", section = 0
   for topic in Topic.all {
@@ -69,13 +67,15 @@ fn grouped(examples: [Example], blank: Pair) -> Text {
     if members.is_empty() { continue }
     section += 1
     text.add("\n{section}. {topic.question}\n")
-    for index, example in members {
-      text.add("\n  {section}.{index + 1} {heading(example.disagreement)}\n")
-      for step in example.steps { text.add("      {step_line(step)}") }
-    }
+    for index, example in members { text.add(example_lines(section, index + 1, example)) }
   }
 
   text
+}
+
+fn example_lines(section: Int, number: Int, example: Example) -> Text {
+  steps = example.steps.map(step => "      {step_line(step)}").join("")
+  "\n  {section}.{number} {heading(example.disagreement)}\n{steps}"
 }
 
 fn heading(disagreement: Disagreement) -> Text {

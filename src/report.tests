@@ -34,14 +34,13 @@ test "a heading says what the call acted on" {
 
 test "the scope gives the blocks and the records each their own number" {
   scope = Scope {
-    left: Setup { design: :records },
-    right: Setup { design: :entries },
     capacity: Capacity { blocks: 1, records: 7 },
     name_count: 4,
     verbs: [:mkdir, :cat],
   }
 
-  expect scope_lines(scope) == """
+  sides = sides_lines(Setup { design: :records }, Setup { design: :entries })
+  expect sides + scope_lines(scope) == """
     Left:   records,rename=replace,unlink=keep,full=short
     Right:  entries,rename=replace,unlink=keep,full=short
     Free:   1 block of 16 bytes, and 7 records if the design has them
