@@ -1,9 +1,16 @@
 import random
 import ./call { Call, FilePath, Name }
+import ./choice { Selection }
+import ./draft { Draft }
 
 // Reads calls that are separated by semicolons.
 pub fn calls_in(script: Str) -> List<Call> {
   script.split(';').map(text => Call.parse(text) else panic("a test has a bad call"))
+}
+
+// Reads selections that are separated by spaces.
+pub fn draft_of(text: Str) -> Draft {
+  Draft { selections: text.words().map(word => Selection.read(word) else panic("a bad selection")) }
 }
 
 // Returns a long history over a few names, so that its calls often meet each other's files.
