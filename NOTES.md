@@ -50,4 +50,4 @@ None.
 - A revoked handle fails `read` and `write` with `stale`, and still has to be closed.
 - `replay` goes on after a disagreement.
 - A search that runs out of states reports the depth at which it did, and not the one asked for.
-- If standard error is a terminal, a search prints a line there after each depth.
+- If standard error is a terminal, a search prints a line there after each depth. A survey doesn't.

@@ -1,4 +1,5 @@
 // fsdiff [OPTIONS] search
+// fsdiff [OPTIONS] survey
 // fsdiff [OPTIONS] replay CALL...
 //
 // Makes the same calls on two small file systems, and shows where their answers differ.
@@ -6,29 +7,39 @@ import cli
 import io
 import ./alphabet { NameCount, calls_over }
 import ./call { Call, Verb }
+import ./choice { Selection }
+import ./draft { Draft }
 import ./file_system { Capacity, DataBlocks, RecordCount }
 import ./options { Setup }
 import ./pair { Pair }
 import ./report { Scope }
 import ./search { Depth, Search }
+import ./survey { Survey }
+
+const usual_left = Setup { design: :entries }
+const usual_right = Setup { design: :records }
 
 // Shows where two small file systems disagree. A SETUP is entries or records, and then any of
 // ,rename=replace|files|refuse ,unlink=keep|revoke|refuse ,full=short|spill|refuse
 data Arguments {
-  left: Setup = Setup { design: :entries },   // one file system
-  right: Setup = Setup { design: :records },  // the other
-  blocks: DataBlocks = 4,                     // free 16-byte blocks on a blank volume
-  records: RecordCount = 4,                   // free records on a blank volume that has them
+  // These have no defaults here, so that a survey can tell whether they were given.
+  left: Setup?,  // one file system (entries,rename=replace,unlink=keep,full=short by default)
+  right: Setup?,  // the other (records,rename=replace,unlink=keep,full=short by default)
+  blocks: DataBlocks = 4,  // free 16-byte blocks on a blank volume
+  records: RecordCount = 4,  // free records on a blank volume that has them
   command: Command,
 }
+  where command is not :survey(_, _) or left is none, "survey takes --allow, and not --left",
+    command is not :survey(_, _) or right is none, "survey takes --allow, and not --right"
 
 Arguments is cli.Cli {
   left as "--left SETUP", right as "--right SETUP", command as "COMMAND"
 }
 
 type Command =
-  | search(SearchOptions)  // print a shortest example of each disagreement
-  | replay(calls: Calls)   // make these calls on blank volumes, and print the answers
+  | search(SearchOptions)                // print a shortest example of each disagreement
+  | survey(DraftOptions, SearchOptions)  // show what each choice causes (no --left or --right)
+  | replay(calls: Calls)                 // make these calls on blank volumes, and print the answers
 
 data SearchOptions {
   depth: Depth = 7,      // the most calls in a sequence
@@ -38,16 +49,24 @@ data SearchOptions {
 
 SearchOptions is cli.Cli { without as "--without CALL" }
 
+data DraftOptions {
+  allow: List<Selection>,  // allow only these rules for design, rename, unlink or full
+}
+  where Set.of(allow.map(selection => selection.choice)).size == allow.size,
+    "--allow gives a choice twice"
+
+DraftOptions is cli.Cli { allow as "--allow CHOICE=RULE,RULE" }
+
 type Calls = List<Call> where it.size > 0
 
 fn run(arguments: Arguments) -> Text {
   // A report is of the search that was asked for.
   claim before report.search_report(left, right, reported, search) {
     arguments.command is :search(asked)
-      and left == arguments.left
-      and right == arguments.right
-      and search.blank.left.setup() == arguments.left
-      and search.blank.right.setup() == arguments.right
+      and left == (arguments.left else usual_left)
+      and right == (arguments.right else usual_right)
+      and search.blank.left.setup() == left
+      and search.blank.right.setup() == right
       and reported.capacity.blocks == arguments.blocks
       and reported.capacity.records == arguments.records
       and reported.name_count == asked.names
@@ -57,22 +76,29 @@ fn run(arguments: Arguments) -> Text {
 
   claim if arguments.command is :search(_) { report.search_report returned result }
 
+  (left, right) = (arguments.left else usual_left, arguments.right else usual_right)
   capacity = Capacity { blocks: arguments.blocks, records: arguments.records }
-  blank = Pair.blank(arguments.left, arguments.right, capacity)
+  blank = Pair.blank(left, right, capacity)
   match arguments.command {
     :replay(calls) => blank.transcript(calls).map(step => report.step_line(step)).join("")
     :search(options) => {
-      scope = Scope {
-        capacity,
-        name_count: options.names,
-        verbs: Verb.all.filter(verb => not options.without.has(verb)),
-      }
-
+      scope = scope_of(capacity, options)
       alphabet = calls_over(scope.name_count, scope.verbs)
       search = Search.run(blank, alphabet, options.depth, show_progress)
-      report.search_report(arguments.left, arguments.right, scope, search)
+      report.search_report(left, right, scope, search)
+    }
+    :survey(draft, options) => {
+      scope = scope_of(capacity, options)
+      alphabet = calls_over(scope.name_count, scope.verbs)
+      survey = Survey.run(Draft { selections: draft.allow }, capacity, alphabet, options.depth)
+      report.survey_report(scope, survey)
     }
   }
+}
+
+fn scope_of(capacity: Capacity, options: SearchOptions) -> Scope {
+  verbs = Verb.all.filter(verb => not options.without.has(verb))
+  Scope { capacity, name_count: options.names, verbs }
 }
 
 // Each depth can take several times as long as the last, so someone who's watching sees how it

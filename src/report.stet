@@ -1,12 +1,15 @@
 // The text that the command prints.
 import ./alphabet { NameCount, calls_over, truncate_sizes, write_sizes }
 import ./call { ByteCount, Name, Verb }
+import ./choice { Choice, Selection }
 import ./disagreement { Disagreement, Example, Outcome }
 import ./disk { block_size }
+import ./draft { SetupPair }
 import ./file_system { Capacity }
 import ./options { Setup }
 import ./pair { Pair, Step }
 import ./search { Search }
+import ./survey { Section, Survey }
 import ./topic { Topic }
 
 const call_width = 18
@@ -25,6 +28,16 @@ pub fn search_report(left: Setup, right: Setup, scope: Scope, search: Search) ->
   searched = sides_lines(left, right) + scope_lines(scope)
   "{searched}{depth_line(search)}{found_line(examples.size)}{grouped(examples, search.blank)}"
 }
+
+pub fn survey_report(scope: Scope, survey: Survey) -> Text {
+  allowed = spaced(Choice.all.map(choice => survey.draft.allowed(choice)))
+  found = found_line(survey.sections.sum(section => section.findings.size))
+  var sections = ""
+  for index, section in survey.sections { sections.add(section_lines(index + 1, section, survey)) }
+  "Allow:  {allowed}\n{scope_lines(scope)}{survey_depth_line(survey)}{found}{sections}"
+}
+
+fn spaced(selections: [Selection]) -> Text { selections.map(each => "{each}").join(" ") }
 
 fn sides_lines(left: Setup, right: Setup) -> Text { "Left:   {left}\nRight:  {right}\n" }
 
@@ -47,13 +60,17 @@ fn depth_line(search: Search) -> Text {
   claim result.ends_with("longer sequences show nothing more.\n") == search.is_exhausted()
 
   states = search.expanded.with_noun("state", "states")
-  beyond = if search.is_exhausted() {
-    "No new state was left, so longer sequences show nothing more."
-  } else {
-    "Longer sequences weren't tried."
-  }
+  "Depth:  {search.depth}, through {states}. {beyond_depth(search.is_exhausted())}\n"
+}
 
-  "Depth:  {search.depth}, through {states}. {beyond}\n"
+fn survey_depth_line(survey: Survey) -> Text {
+  pairs = survey.pair_count().with_noun("pair", "pairs")
+  "Depth:  {survey.depth()}, over {pairs}. {beyond_depth(survey.is_exhausted())}\n"
+}
+
+table beyond_depth(is_exhausted: Bool) -> Str {
+  true  => "No new state was left, so longer sequences show nothing more."
+  false => "Longer sequences weren't tried."
 }
 
 fn found_line(count: Int) -> Text {
@@ -71,6 +88,30 @@ fn grouped(examples: [Example], blank: Pair) -> Text {
   }
 
   text
+}
+
+fn section_lines(number: Int, section: Section, survey: Survey) -> Text {
+  question = section.question
+  var text = "\n{number}. {question.left.choice().name}: {question.left} or {question.right}\n"
+  if section.findings.is_empty() { text.add("\n  None found.\n") }
+  findings = section.findings.values().sorted_by(finding => {
+    (finding.example.steps.size, heading(finding.example.disagreement))
+  })
+
+  for index, finding in findings {
+    text.add(example_lines(number, index + 1, finding.example))
+    only_with = finding.seen_only_with(question, survey.draft)
+    if not only_with.is_empty() { text.add("    Seen only with: {spaced(only_with)}\n") }
+    text.add("    Replay: {replay_command(finding.pair, survey.capacity, finding.example)}\n")
+  }
+
+  text
+}
+
+fn replay_command(pair: SetupPair, capacity: Capacity, example: Example) -> Text {
+  free = "--blocks {capacity.blocks} --records {capacity.records}"
+  calls = example.steps.map(step => "'{step.call}'").join(" ")
+  "fsdiff replay --left {pair.left} --right {pair.right} {free} {calls}"
 }
 
 fn example_lines(section: Int, number: Int, example: Example) -> Text {
