@@ -5,6 +5,8 @@ pub type Choice = design | rename | unlink | full
 pub type Rule = design(Design) | rename(RenameRule) | unlink(UnlinkRule) | full(FullRule)
 
 pub fn Choice.rules(self) -> List<Rule> {
+  claim every rule: Rule { result.has(rule) == (rule.choice() == self) }
+
   match self {
     :design => Design.all.map(design => Rule.design(design))
     :rename => RenameRule.all.map(rule => Rule.rename(rule))
@@ -31,6 +33,10 @@ pub table Rule.choice(self) -> Choice {
 
 // Returns the setup with this rule in place of its own for that choice.
 pub fn Rule.applied_to(self, setup: Setup) -> Setup {
+  claim every choice in Choice.all {
+    choice.rule_in(result) == if choice == @choice() { self } else { choice.rule_in(setup) }
+  }
+
   var changed = setup
   match self {
     :design(design) => changed.design = design

@@ -23,9 +23,43 @@ pub fn Draft.allowed(self, choice: Choice) -> Selection {
   Selection { choice, rules: choice.rules().filter(rule => @allows(rule)) }
 }
 
-pub fn Draft.questions(self) -> List<Question> {
-  Choice.all.flat_map(choice => questions_among(@allowed(choice).rules))
+pub spec fn Draft.leaves_open(self, question: Question) -> Bool {
+  (left, right) = (question.left, question.right)
+  left != right and left.choice() == right.choice() and @allows(left) and @allows(right)
 }
+
+// Both setups are allowed, and they differ only in the question's rules.
+pub spec fn Draft.has_pair(self, question: Question, pair: SetupPair) -> Bool {
+  @allows_setup(pair.left) and @allows_setup(pair.right) and every choice in Choice.all {
+    if choice == question.left.choice() {
+      choice.rule_in(pair.left) == question.left and choice.rule_in(pair.right) == question.right
+    } else {
+      choice.rule_in(pair.left) == choice.rule_in(pair.right)
+    }
+  }
+}
+
+pub fn Draft.questions(self) -> List<Question> {
+  claim every question in result { @leaves_open(question) }
+  claim every question: Question {
+    if @leaves_open(question) {
+      result.has(question) or result.has(Question { left: question.right, right: question.left })
+    }
+  }
+
+  all_questions.filter(question => @allows(question.left) and @allows(question.right))
+}
+
+pub fn Draft.pairs(self, question: Question) -> List<SetupPair> {
+  proved require @leaves_open(question)
+  claim every pair: SetupPair { result.has(pair) == @has_pair(question, pair) }
+
+  all_setups()
+    .filter(left => @allows_setup(left) and question.left.choice().rule_in(left) == question.left)
+    .map(left => SetupPair { left, right: question.right.applied_to(left) })
+}
+
+const all_questions = Choice.all.flat_map(choice => questions_among(choice.rules()))
 
 fn questions_among(rules: [Rule]) -> List<Question> {
   var questions = List<Question>()
@@ -36,15 +70,10 @@ fn questions_among(rules: [Rule]) -> List<Question> {
   questions
 }
 
-// Returns the pairs of allowed setups that differ only in the question's rules.
-pub fn Draft.pairs(self, question: Question) -> List<SetupPair> {
-  all_setups()
-    .filter(left => @allows_setup(left) and question.left.choice().rule_in(left) == question.left)
-    .map(left => SetupPair { left, right: question.right.applied_to(left) })
-}
-
 // This order decides which of two equally short examples a survey lists.
 fn all_setups() -> List<Setup> {
+  claim every setup: Setup { result.has(setup) }
+
   all_rules = RenameRule.all.flat_map(rename => {
     UnlinkRule.all.flat_map(unlink => FullRule.all.map(full => Rules { rename, unlink, full }))
   })
