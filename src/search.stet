@@ -7,7 +7,8 @@ import ./disagreement { Disagreement, Example }
 import ./graph { Graph, Move, extends_twice, stays_expanded }
 import ./pair { Pair }
 import ./sequence {
-  is_over, reached_reduced, reduced, search_sees_it, shown, shown_reduced, stays_faithful,
+  can_be_found, is_over, reached_reduced, reduced, search_sees_it, shown, shown_reduced,
+  stays_faithful,
 }
 
 pub type Depth = Int where it >= 1
@@ -196,8 +197,4 @@ fn Search.example_of(self, disagreement: Disagreement, move: Move) -> Example {
   example
 }
 
-// The calls are from the alphabet, and show a disagreement on the real volumes. The canonical form
-// is faithful along the way, which is the part that's only tested.
-spec fn Search.can_show(self, calls: [Call]) -> Bool {
-  is_over(@alphabet, calls) and shown(@blank, calls) is not none and stays_faithful(@blank, calls)
-}
+spec fn Search.can_show(self, calls: [Call]) -> Bool { can_be_found(@blank, @alphabet, calls) }

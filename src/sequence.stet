@@ -100,3 +100,9 @@ pub proof fn search_sees_it(blank: Pair, start: Pair, calls: [Call]) {
 pub spec fn is_over(alphabet: [Call], calls: [Call]) -> Bool {
   every call in calls { alphabet.has(call) }
 }
+
+// The calls are from the alphabet, and show a disagreement on the real volumes. The canonical form
+// is faithful along the way, which is the part that's only tested.
+pub spec fn can_be_found(blank: Pair, alphabet: [Call], calls: [Call]) -> Bool {
+  is_over(alphabet, calls) and shown(blank, calls) is not none and stays_faithful(blank, calls)
+}

@@ -7,17 +7,20 @@ import ./draft { Draft, Question, SetupPair }
 import ./file_system { Capacity }
 import ./pair { Pair }
 import ./search { Depth, Search }
+import ./sequence { can_be_found, is_over, shown }
 
 pub data Finding {
   example: Example,
-  pair: SetupPair,       // the one that the example is from
-  seen_with: Set<Rule>,  // the rules on the left of all the pairs that show the disagreement
+  pair: SetupPair,               // the one that the example is from
+  seen_with: Set<Rule> = Set(),  // the left rules of every pair that shows the disagreement
 }
+
+pub type Findings = Map<Disagreement, Finding>
 
 // What the pairs for one question show.
 pub data Section {
   question: Question,
-  findings: Map<Disagreement, Finding> = Map(),
+  findings: Findings = Map(),
   pair_count: Size = 0,
   depth: Size = 0,            // the greatest of any pair's search
   is_exhausted: Bool = true,  // whether every pair's search was
@@ -27,20 +30,81 @@ pub type Survey {
   pub readonly draft: Draft,
   pub readonly capacity: Capacity,
   pub readonly alphabet: List<Call>,
+  pub readonly max_depth: Depth,
   pub readonly sections: List<Section>,
+}
+  claim @sections.map(section => section.question) == @draft.questions()
+
+  // Each example is from two allowed setups that differ only in its section's rules.
+  claim every section in @sections {
+    every disagreement, finding in section.findings {
+      @draft.has_pair(section.question, finding.pair)
+        and finding.shows(disagreement, @capacity, @alphabet, section.depth)
+    }
+  }
+
+  // No two such setups show a disagreement that the section lacks, or show one in fewer calls.
+  claim every section in @sections {
+    every pair: SetupPair {
+      if @draft.has_pair(section.question, pair) {
+        section.covers(Pair.blank(pair.left, pair.right, @capacity), @alphabet, @max_depth)
+      }
+    }
+  }
+
+  claim every section in @sections { section.reaches(@max_depth) }
+
+spec fn Finding.shows(
+  self,
+  disagreement: Disagreement,
+  capacity: Capacity,
+  alphabet: [Call],
+  depth: Int,
+) -> Bool {
+  @example.disagreement == disagreement
+    and is_over(alphabet, @example.calls())
+    and @example.steps.size <= depth
+    and @example.is_reproduced_from(Pair.blank(@pair.left, @pair.right, capacity))
+}
+
+// Whatever a sequence shows on these volumes, the section has an example of it that's no longer.
+spec fn Section.covers(self, blank: Pair, alphabet: [Call], depth: Int) -> Bool {
+  every calls: List<Call> {
+    if can_be_found(blank, alphabet, calls) and (calls.size <= depth or @is_exhausted) {
+      shown(blank, calls) is some(disagreement) and has_within(@findings, disagreement, calls.size)
+    }
+  }
+}
+
+spec fn has_within(findings: Findings, disagreement: Disagreement, length: Int) -> Bool {
+  findings.get(disagreement) is some(finding) and finding.example.steps.size <= length
+}
+
+// It only stopped short of this depth if there was nothing left to try.
+spec fn Section.reaches(self, depth: Int) -> Bool {
+  @depth == depth or (@depth < depth and @is_exhausted)
 }
 
 pub fn Survey.run(draft: Draft, capacity: Capacity, alphabet: [Call], max_depth: Depth) -> Survey {
+  claim result.draft == draft and result.capacity == capacity
+  claim result.alphabet == alphabet and result.max_depth == max_depth
+
   sections = draft.questions().map(question => {
     Section.run(question, draft.pairs(question), capacity, alphabet, max_depth)
   })
 
-  Survey { draft, capacity, alphabet, sections }
+  Survey { draft, capacity, alphabet, max_depth, sections }
 }
 
 pub fn Survey.pair_count(self) -> Int { @sections.sum(section => section.pair_count) }
-pub fn Survey.depth(self) -> Size { @sections.map(section => section.depth).max() else 0 }
 pub fn Survey.is_exhausted(self) -> Bool { @sections.all(section => section.is_exhausted) }
+
+pub fn Survey.depth(self) -> Size {
+  claim result == @max_depth or (result < @max_depth and @is_exhausted())
+  claim every section in @sections { section.depth <= result }
+
+  @sections.map(section => section.depth).max() else 0
+}
 
 // A search already uses every core, so the pairs take turns, and only one has its states in memory.
 fn Section.run(
@@ -50,25 +114,72 @@ fn Section.run(
   alphabet: [Call],
   max_depth: Depth,
 ) -> Section {
+  claim result.question == question and result.reaches(max_depth)
+  claim every disagreement, finding in result.findings {
+    pairs.has(finding.pair) and finding.shows(disagreement, capacity, alphabet, result.depth)
+  }
+
+  claim every pair in pairs {
+    result.covers(Pair.blank(pair.left, pair.right, capacity), alphabet, max_depth)
+  }
+
   var section = Section { question, pair_count: pairs.size }
-  for pair in pairs {
+  for at, pair in pairs {
+    invariant section.question == question and section.reaches(max_depth)
+    invariant every disagreement, finding in section.findings {
+      pairs.has(finding.pair) and finding.shows(disagreement, capacity, alphabet, section.depth)
+    }
+
+    invariant every done in pairs[..at] {
+      section.covers(Pair.blank(done.left, done.right, capacity), alphabet, max_depth)
+    }
+
     search = Search.run(Pair.blank(pair.left, pair.right, capacity), alphabet, max_depth, _ => {})
     section.depth = max(section.depth, search.depth)
     section.is_exhausted = section.is_exhausted and search.is_exhausted()
-    for example in search.examples() { section.record(pair, example) }
+    record(edit section.findings, pair, search.examples())
   }
 
   section
 }
 
-fn Section.record(edit self, pair: SetupPair, example: Example) {
-  edit finding =
-    @findings.get_or_insert(example.disagreement, Finding { example, pair, seen_with: Set() })
-  finding.seen_with.extend(Choice.all.map(choice => choice.rule_in(pair.left)))
-  if example.steps.size < finding.example.steps.size {
-    finding.example = example
-    finding.pair = pair
+// Of two equally short examples, the one that's recorded first stays.
+fn record(edit findings: Findings, pair: SetupPair, examples: [Example]) {
+  claim is_merge(findings, old findings, pair, examples)
+
+  for at, example in examples {
+    invariant is_merge(findings, old findings, pair, examples[..at])
+
+    edit finding = findings.get_or_insert(example.disagreement, Finding { example, pair })
+    finding.seen_with.extend(Choice.all.map(choice => choice.rule_in(pair.left)))
+    if example.steps.size < finding.example.steps.size {
+      finding.example = example
+      finding.pair = pair
+    }
   }
+}
+
+// The findings have the shortest of the earlier examples and the pair's, and no others.
+spec fn is_merge(
+  findings: Findings,
+  earlier: Findings,
+  pair: SetupPair,
+  examples: [Example],
+) -> Bool {
+  (every disagreement, was in earlier {
+    has_within(findings, disagreement, was.example.steps.size)
+  })
+    and (every example in examples {
+      has_within(findings, example.disagreement, example.steps.size)
+    })
+    and (every disagreement, finding in findings {
+      (earlier.get(disagreement) is some(was)
+          and was.pair == finding.pair
+          and was.example == finding.example)
+        or (finding.pair == pair
+          and examples.has(finding.example)
+          and finding.example.disagreement == disagreement)
+    })
 }
 
 // Returns the rules that a finding was seen with, for each other choice that allows more.
