@@ -76,6 +76,19 @@ fn run(arguments: Arguments) -> Text {
 
   claim if arguments.command is :search(_) { report.search_report returned result }
 
+  // The same goes for a survey.
+  claim before report.survey_report(reported, survey) {
+    arguments.command is :survey(draft, asked)
+      and survey.draft.selections == draft.allow
+      and reported.capacity.blocks == arguments.blocks
+      and reported.capacity.records == arguments.records
+      and reported.name_count == asked.names
+      and (every verb in Verb.all { reported.verbs.has(verb) != asked.without.has(verb) })
+      and survey.max_depth == asked.depth
+  }
+
+  claim if arguments.command is :survey(_, _) { report.survey_report returned result }
+
   (left, right) = (arguments.left else usual_left, arguments.right else usual_right)
   capacity = Capacity { blocks: arguments.blocks, records: arguments.records }
   blank = Pair.blank(left, right, capacity)

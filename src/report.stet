@@ -30,6 +30,10 @@ pub fn search_report(left: Setup, right: Setup, scope: Scope, search: Search) ->
 }
 
 pub fn survey_report(scope: Scope, survey: Survey) -> Text {
+  proved require survey.capacity == scope.capacity
+  proved require survey.alphabet == calls_over(scope.name_count, scope.verbs)
+  claim result.contains(survey_depth_line(survey))
+
   allowed = spaced(Choice.all.map(choice => survey.draft.allowed(choice)))
   found = found_line(survey.sections.sum(section => section.findings.size))
   var sections = ""
@@ -64,6 +68,9 @@ fn depth_line(search: Search) -> Text {
 }
 
 fn survey_depth_line(survey: Survey) -> Text {
+  claim result.starts_with("Depth:  {survey.depth()},")
+  claim result.ends_with("longer sequences show nothing more.\n") == survey.is_exhausted()
+
   pairs = survey.pair_count().with_noun("pair", "pairs")
   "Depth:  {survey.depth()}, over {pairs}. {beyond_depth(survey.is_exhausted())}\n"
 }
