@@ -1,13 +1,18 @@
 // Searches every two allowed setups that differ in a single choice, so that whatever they disagree
 // on is down to that choice.
+part proofs/survey
+
+import ./answer { Answer }
 import ./call { Call }
 import ./choice { Choice, Rule, Selection }
 import ./disagreement { Disagreement, Example }
 import ./draft { Draft, Question, SetupPair }
 import ./file_system { Capacity }
+import ./options { Setup }
 import ./pair { Pair }
 import ./search { Depth, Search }
-import ./sequence { can_be_found, is_over, shown }
+import ./sequence { can_be_found, is_over, reached, shown, stays_faithful }
+import ./volume { Volume }
 
 pub data Finding {
   example: Example,
@@ -83,6 +88,34 @@ spec fn has_within(findings: Findings, disagreement: Disagreement, length: Int) 
 // It only stopped short of this depth if there was nothing left to try.
 spec fn Section.reaches(self, depth: Int) -> Bool {
   @depth == depth or (@depth < depth and @is_exhausted)
+}
+
+// However many choices two allowed setups differ in, they can't disagree sooner than an example.
+pub proof fn nothing_is_hidden(survey: Survey, left: Setup, right: Setup, calls: List<Call>) {
+  require calls.size <= 1 << 48, survey.extends_to(calls)
+  require survey.draft.allows_setup(left), survey.draft.allows_setup(right)
+  require shown(Pair.blank(left, right, survey.capacity), calls) is not none
+  claim survey.lists_within(calls.size)
+
+  if not survey.lists_within(calls.size) { all_end_alike(survey, left, right, calls) }
+  sides_are_independent(Pair.blank(left, right, survey.capacity), calls)
+}
+
+// The calls are within the survey's scope, and the canonical form is faithful along them.
+spec fn Survey.extends_to(self, calls: [Call]) -> Bool {
+  is_over(@alphabet, calls)
+    and (calls.size <= @max_depth or @is_exhausted())
+    and every pair: SetupPair {
+      stays_faithful(Pair.blank(pair.left, pair.right, @capacity), calls)
+    }
+}
+
+spec fn Survey.lists_within(self, length: Int) -> Bool {
+  any section in @sections { section.lists_within(length) }
+}
+
+spec fn Section.lists_within(self, length: Int) -> Bool {
+  any _, finding in @findings { finding.example.steps.size <= length }
 }
 
 pub fn Survey.run(draft: Draft, capacity: Capacity, alphabet: [Call], max_depth: Depth) -> Survey {
