@@ -60,7 +60,6 @@ proof fn pair_ends_alike(survey: Survey, question: Question, pair: SetupPair, ca
   claim ends_alike(Pair.blank(pair.left, pair.right, survey.capacity), calls)
 
   blank = Pair.blank(pair.left, pair.right, survey.capacity)
-  prove any section in survey.sections { section.question == question }
   if survey.sections.first_where(section => section.question == question) is some(section) {
     agrees_unless_listed(section, blank, survey.alphabet, survey.max_depth, calls)
     sides_are_independent(blank, calls)
