@@ -8,6 +8,7 @@ the question that a specification would have to answer.
     tmp/fsdiff search
     tmp/fsdiff search --left entries,rename=refuse,unlink=revoke --right records,full=refuse
     tmp/fsdiff search --left records,full=spill --names 2 --depth 20 --without link
+    tmp/fsdiff survey
     tmp/fsdiff replay 'mkdir a' 'create a/a' 'open a/a' 'unlink a/a' 'rmdir a'
 
 `search` prints what it searched and how deep, and then a shortest example of each disagreement.
@@ -29,6 +30,40 @@ An example ends at the first call that the two sides answer differently. Two dis
 same if they have the same kind of call, on the same kinds of thing, with the same kinds of answer.
 
 The exit code is 0 whether or not any is found, 2 for a wrong command line, and 3 if output was lost.
+
+## Surveying a draft
+
+A draft allows many setups, and when `search` compares two, one cause can hide another. `survey`
+searches every pair of allowed setups that differ in just one choice: `design`, `rename`, `unlink` or
+`full`. `--allow CHOICE=RULE,RULE` allows only those rules, and a choice that isn't named allows all.
+The other options are those of `search`, without `--left` and `--right`. This draft has settled
+rename and full disks, and lets an open file be unlinked:
+
+    tmp/fsdiff survey --allow rename=replace --allow unlink=keep,revoke --allow full=short
+
+This is part of its report:
+
+    Allow:  design=entries,records rename=replace unlink=keep,revoke full=short
+    Depth:  7, over 4 pairs. Longer sequences weren't tried.
+    Found:  32 distinct disagreements
+
+    2. unlink: keep or revoke
+
+      2.3 rmdir on an empty directory: left fails with not_empty, right succeeds
+          mkdir a           ok
+          create a/a        ok
+          open a/a          ok
+          unlink a/a        ok
+          rmdir a           left: error not_empty | right: ok
+        Seen only with: design=entries
+        Replay: fsdiff replay --left entries,rename=replace,unlink=keep,full=short --right entries,rename=replace,unlink=revoke,full=short --blocks 4 --records 4 'mkdir a' 'create a/a' 'open a/a' 'unlink a/a' 'rmdir a'
+
+Every two allowed rules of one choice get a section, with the earlier rule on the left. It has a
+shortest example of each disagreement that any of its pairs shows. `Found` counts the examples, so a
+disagreement that's in two sections counts twice. `Depth` is the greatest of any pair's search.
+
+`Seen only with` gives the rules that those pairs had, for each other choice that allows more. It
+holds only within the stated depth: a longer sequence may show the disagreement with other rules too.
 
 ## The file systems
 
@@ -82,19 +117,34 @@ the depth a step at a time. These times are for four cores.
 | `--blocks 6 --records 5 --depth 20`, to the end | 6,296,325 | 36 s | 0.7 GB |
 | `--names 4 --blocks 10 --records 7 --depth 9` | 8,088,044 | 63 s | 1.1 GB |
 
+A survey runs one search at a time. So it takes as long as all of them together, but only needs the
+memory of its largest and some to spare, however many pairs it has.
+
+| Options for `survey` | Pairs | Time | Memory |
+|-|-:|-:|-:|
+| none | 189 | 28 s | 37 MB |
+| `--names 4 --blocks 10 --records 7` | 189 | 7 min | 127 MB |
+
 ## What's proved, checked and tested
 
 **Proved, if the canonical form is faithful,** which means that a call does the same to a state's
-canonical form as to the state. That condition is only tested. The claims are on `Search.examples`,
-and src/sequence.stet defines their terms.
+canonical form as to the state. That condition is only tested. The claims are on `Search.examples`
+and in src/survey.stet, and src/sequence.stet defines their terms.
 - No shorter sequence over the report's calls, names and sizes shows an example's disagreement.
 - The search finds every disagreement that such a sequence within the stated depth shows.
 - If a report's Depth line says that longer ones show nothing more, they don't, at any length.
+- In a survey, those three hold for each section, over all the pairs of allowed setups that differ
+  only in its rules.
+- If any two allowed setups disagree within a survey's depth, however many choices they differ in,
+  it finds an example that's no longer. That example may be of another disagreement.
 
 **Proved, with no such condition:**
 - A search is of the designs, options, names and kinds of call that you asked for. It tries each
   call over them, with the sizes above, and no other. It finds no disagreement twice.
 - Its report states a depth, and that's the one you asked for, unless no state was left sooner.
+- A survey has the names, calls and depth that you asked for too, and states its depth. It has a
+  section for every two allowed rules of a choice, and each example is from two allowed setups that
+  differ only in its section's rules.
 - A call that fails changes nothing, unless it's a write under `full=spill`.
 
 These proofs are about runs that finish. None says that the program can't panic or run out of
@@ -123,6 +173,9 @@ memory.
   separate one to compare it with.
 - That no state is counted twice, and that a report is the same on any number of cores.
 - That the two sides really differ on the question that an example is listed under.
+- Which rules `--allow` allows, and a survey's order, ties, counts, `Seen only with` lines and
+  `Replay` commands. A script puts whole surveys together from what `search` prints, compares them
+  with what `survey` prints, and runs each command. `slow/survey.sh` does so for the default survey.
 - Reading the command line, and a report's text apart from its Depth line. That includes the calls,
   names and sizes that it gives, and that it prints every example. A script replays each printed
   example on the volumes that its report names, and checks its heading's call and outcomes.
