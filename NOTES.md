@@ -1,7 +1,11 @@
 # Notes
 
 ## Open questions
-None.
+- Should a survey that's cut short list examples that may not be the shortest? The ticket puts the
+  report together from the pairs' searches, but a pair that stopped at depth 4 may show in 5 calls
+  what another found in 6. Rule 9 forbids listing that one, so for now it's left out.
+- Should `Longer sequences weren't tried.` be reworded when a limit stops a search partway through a
+  depth? Some longer ones were tried then. The ticket only adds a line, so for now it stays.
 
 ## Rules that must always hold
 1. If I run a reported sequence on blank volumes, I get the disagreement that was reported.
@@ -16,6 +20,9 @@ None.
    section's rules.
 9. In a survey, rules 2 and 3 hold for each section: none of its pairs shows a listed disagreement
    in fewer calls, or shows one within the stated depth that the section leaves out.
+10. No search goes through more than `--max-states` states. Whatever depth I ask for, it takes about
+    the memory of a search of that many states without a limit, or less.
+11. A limit that cuts nothing short changes nothing in the report.
 
 ## Other rules
 - A report covers only the sizes that it states.
@@ -50,4 +57,11 @@ None.
 - A revoked handle fails `read` and `write` with `stale`, and still has to be closed.
 - `replay` goes on after a disagreement.
 - A search that runs out of states reports the depth at which it did, and not the one asked for.
-- If standard error is a terminal, a search prints a line there after each depth. A survey doesn't.
+- A search is cut short just if it would have gone through more states without its limit. It states
+  the last depth that it finished (rule 3), and also lists what it found in the next.
+- A survey that's cut short states the least depth of the searches that were (rules 7 and 9). A section
+  lists no example that's over one call longer than the least such depth among its own pairs.
+- `Seen only with` counts every pair whose search found the disagreement, even past the stated depth.
+- `--max-states`, like `--depth`, comes after the command, and is refused if it's 2^63 or more.
+- If standard error is a terminal, a search prints a line there after each depth that it finishes. A
+  survey doesn't.
