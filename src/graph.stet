@@ -86,16 +86,16 @@ fn Graph.expand(self, state: Size, alphabet: [Call], wants_states: Bool) -> News
   news
 }
 
-fn Graph.record(edit self, news: News, from: ProofOnly<Size>) {
+fn Graph.record(edit self, news: News, wanted: Int, from: ProofOnly<Size>) {
   proved require from < @distances.size and news.is_from(from)
   claim @extends(old self, (old @distances)[from] + 1)
   claim every item in news.disagreements { @found.has(item.0) }
-  claim every item in news.states { @states.added.has(item.0) }
+  claim @states.added.size > wanted or every item in news.states { @states.added.has(item.0) }
 
   for (disagreement, move) in news.disagreements { _ = @found.get_or_insert(disagreement, move) }
 
   for (pair, move) in news.states {
-    if @states.add(pair) {
+    if @states.size() <= wanted and @states.add(pair) {
       @arrivals.push(move)
       @distances = proof_only(@distances + [@distances[move.state] + 1])
     }
@@ -135,26 +135,31 @@ pub spec fn Graph.has_expanded(
 // Tries every call in `count` states from `first` on. They're expanded on all cores, which only
 // read the graph. What they found is then recorded in order, on one, so the graph is the same on
 // any number of cores.
+//
+// The caller will expand no more than `wanted` states in all. One more is enough to show that there
+// are others, so none is stored after that.
 pub fn Graph.expand_batch(
   edit self,
   first: Size,
   count: Size,
   alphabet: [Call],
-  wants_states: Bool,
+  wanted: Int,
   length: ProofOnly<Int>,
 ) {
   proved require first + count <= @distances.size
   proved require every state in first..first + count { @distances[state] < length }
   claim @extends(old self, length)
-  claim @has_expanded(first, first + count, alphabet, wants_states)
+  claim @has_expanded(first, first + count, alphabet, @states.added.size <= wanted)
 
+  wants_states = @states.size() <= wanted
   batch = parallel.filled_by(count, i => @expand(first + i, alphabet, wants_states))
   for i, news in batch {
     spec before = self
     spec reach = @distances[first + i] + 1
-    @record(news, proof_only(first + i))
+    @record(news, wanted, proof_only(first + i))
+    spec has_all = @states.added.size <= wanted
     proof extends_twice(old self, before, self, length, reach)
-    proof stays_expanded(before, self, reach, first, first + i, alphabet, wants_states)
-    proof news_completes(old self, self, length, news, first + i, alphabet, wants_states)
+    proof stays_expanded(before, self, reach, first, first + i, alphabet, has_all)
+    proof news_completes(old self, self, length, news, first + i, alphabet, has_all)
   }
 }

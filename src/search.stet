@@ -98,27 +98,22 @@ fn Search.deepen(edit self, batch_size: BatchSize) {
   require @depth < @max_depth
   claim @depth == old @depth + 1
 
-  is_last_level = @depth + 1 == @max_depth
   level_end = @graph.states.size()
+
+  // The last level reaches the most states, and none of them will be expanded.
+  wanted = if @depth + 1 == @max_depth { level_end } else { Int.max_value() }
   spec start = @graph
   var first = @expanded
   while first < level_end {
     invariant 0 <= first <= level_end and @graph.extends(start, @depth + 1)
-    invariant @graph.has_expanded(
-      0,
-      first,
-      @alphabet,
-      not is_last_level or @graph.states.added.size == level_end,
-    )
+    invariant @graph.has_expanded(0, first, @alphabet, @graph.states.added.size <= wanted)
 
-    // The last level reaches the most states, and none of them will be expanded. One is enough to
-    // show that the search isn't exhausted.
-    wants_states = not is_last_level or @graph.states.size() == level_end
     count = min(batch_size, level_end - first)
     spec before = @graph
-    @graph.expand_batch(first, count, @alphabet, wants_states, proof_only(@depth + 1))
+    @graph.expand_batch(first, count, @alphabet, wanted, proof_only(@depth + 1))
+    spec has_all = @graph.states.added.size <= wanted
     proof extends_twice(start, before, @graph, @depth + 1, @depth + 1)
-    proof stays_expanded(before, @graph, @depth + 1, 0, first, @alphabet, wants_states)
+    proof stays_expanded(before, @graph, @depth + 1, 0, first, @alphabet, has_all)
     first += count
   }
 
@@ -128,7 +123,7 @@ fn Search.deepen(edit self, batch_size: BatchSize) {
     @alphabet,
     @depth,
     @expanded,
-    not is_last_level or @graph.states.added.size == level_end,
+    @graph.states.added.size <= wanted,
   )
   @expanded = level_end
   @depth += 1

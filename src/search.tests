@@ -162,6 +162,7 @@ test "a search is exhausted at the same depth, whether or not that's its limit" 
   for depth in 1..=end {
     search = Search.run(blank, alphabet, depth, _ => {}, batch_size: Int(size) + 1)
     expect search.depth == depth and search.is_exhausted() == (depth == end)
+    expect search.graph.states.size() <= search.expanded + 1
   }
 }
 

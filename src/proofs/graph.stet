@@ -58,6 +58,6 @@ proof fn news_completes(
   require later.extends(earlier, length),
     earlier.is_completed_by(news, state, alphabet, wants_states)
   require every item in news.disagreements { later.found.has(item.0) }
-  require every item in news.states { later.states.added.has(item.0) }
+  require not wants_states or every item in news.states { later.states.added.has(item.0) }
   claim later.has_expanded(state, state + 1, alphabet, wants_states)
 }
