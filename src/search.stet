@@ -12,12 +12,17 @@ import ./sequence {
 }
 
 pub type Depth = Int where it >= 1
+pub type StateLimit = Int where it >= 1
 type BatchSize = Int where it >= 1
+
+// No search can have this many states.
+pub const no_limit: StateLimit = Int.max_value()
 
 pub type Search {
   pub readonly blank: Pair,
   pub readonly alphabet: List<Call>,
   max_depth: Depth,
+  pub readonly max_states: StateLimit,
   graph: Graph,
   // Every sequence of up to this many calls has been tried.
   pub readonly depth: Size = 0,
@@ -69,22 +74,30 @@ spec fn has_disagreement_of(graph: Graph, calls: [Call]) -> Bool {
   }
 }
 
-// Tries every sequence of up to `max_depth` calls, and calls `on_progress` after each depth.
+// Tries every sequence of up to `max_depth` calls, or stops once it has expanded `max_states`
+// states. Calls `on_progress` after each depth that it finishes.
 pub fn Search.run(
   blank: Pair,
   alphabet: [Call],
   max_depth: Depth,
   on_progress: fn(Search),
+  max_states: StateLimit = no_limit,
   batch_size: BatchSize = 1024,
 ) -> Search {
   // It only stops short of the depth that was asked for if there's nothing left to try.
   claim result.depth == max_depth or (result.depth < max_depth and result.is_exhausted())
   claim result.blank == blank and result.alphabet == alphabet
 
-  var search = Search { blank, alphabet, max_depth, graph: Graph.new(blank.canonical()) }
-  while search.depth < max_depth and not search.is_exhausted() {
-    search.deepen(batch_size)
-    on_progress(search)
+  var search = Search {
+    blank,
+    alphabet,
+    max_depth,
+    max_states,
+    graph: Graph.new(blank.canonical()),
+  }
+
+  while not search.is_finished() and not search.is_cut_short() {
+    if search.deepen(batch_size) { on_progress(search) }
   }
 
   search
@@ -93,28 +106,39 @@ pub fn Search.run(
 // If no state is left to expand, no longer sequence can show anything new.
 pub fn Search.is_exhausted(self) -> Bool { @expanded == @graph.states.size() }
 
-// Tries the sequences that are one call longer.
-fn Search.deepen(edit self, batch_size: BatchSize) {
+fn Search.is_finished(self) -> Bool { @depth == @max_depth or @is_exhausted() }
+
+// Returns whether it would have expanded more states without its limit.
+pub fn Search.is_cut_short(self) -> Bool { @expanded == @max_states and not @is_finished() }
+
+// Tries the sequences that are one call longer. Returns false if the limit stopped it partway.
+fn Search.deepen(edit self, batch_size: BatchSize) -> Bool {
   require @depth < @max_depth
-  claim @depth == old @depth + 1
+  claim @depth == if result { old @depth + 1 } else { old @depth }
 
   level_end = @graph.states.size()
+  end = min(level_end, @max_states)
 
   // The last level reaches the most states, and none of them will be expanded.
-  wanted = if @depth + 1 == @max_depth { level_end } else { Int.max_value() }
+  wanted = if @depth + 1 == @max_depth { end } else { @max_states }
   spec start = @graph
   var first = @expanded
-  while first < level_end {
-    invariant 0 <= first <= level_end and @graph.extends(start, @depth + 1)
+  while first < end {
+    invariant 0 <= first <= end and @graph.extends(start, @depth + 1)
     invariant @graph.has_expanded(0, first, @alphabet, @graph.states.added.size <= wanted)
 
-    count = min(batch_size, level_end - first)
+    count = min(batch_size, end - first)
     spec before = @graph
     @graph.expand_batch(first, count, @alphabet, wanted, proof_only(@depth + 1))
     spec has_all = @graph.states.added.size <= wanted
     proof extends_twice(start, before, @graph, @depth + 1, @depth + 1)
     proof stays_expanded(before, @graph, @depth + 1, 0, first, @alphabet, has_all)
     first += count
+  }
+
+  if end < level_end {
+    @expanded = end
+    return false
   }
 
   proof covers_next_level(
@@ -127,6 +151,7 @@ fn Search.deepen(edit self, batch_size: BatchSize) {
   )
   @expanded = level_end
   @depth += 1
+  true
 }
 
 pub fn Search.disagreement_count(self) -> Size { @graph.found.size }

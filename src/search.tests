@@ -78,16 +78,29 @@ test "a search of every layout finds nothing more, and nothing shorter" (
   expect lengths(searched(blank, alphabet, 5)) == shortest
 }
 
-data ModelFindings { examples: Map<Disagreement, List<Step>>, expanded: Int }
+data ModelFindings {
+  examples: Map<Disagreement, List<Step>> = Map(),
+  expanded: Int = 0,
+  depth: Int = 0,
+  is_cut_short: Bool = false,
+}
 
 // A plain breadth-first search of the models, which know nothing of block numbers, and name their
 // own disagreements.
-fn search_models(left: Model, right: Model, alphabet: [Call], depth: Int) -> ModelFindings {
-  var findings = ModelFindings { examples: Map(), expanded: 0 }, seen = Set.of([(left, right)])
+fn search_models(
+  left: Model,
+  right: Model,
+  alphabet: [Call],
+  depth: Int,
+  max_states: Int,
+) -> ModelFindings {
+  var findings = ModelFindings {}, seen = Set.of([(left, right)])
   var level: List<(Model, Model, List<Step>)> = [(left, right, [])]
   for _ in 0..depth {
-    findings.expanded += level.size
+    if level.is_empty() { break }
     for (left_before, right_before, steps) in replace(edit level, []) {
+      if findings.expanded == max_states { return ModelFindings { ..findings, is_cut_short: true } }
+      findings.expanded += 1
       for call in alphabet {
         var left_after = left_before, right_after = right_before
         step = Step { call, left: left_after.perform(call), right: right_after.perform(call) }
@@ -98,22 +111,33 @@ fn search_models(left: Model, right: Model, alphabet: [Call], depth: Int) -> Mod
         }
       }
     }
+
+    findings.depth += 1
   }
 
   findings
 }
 
-fn expect_as_models(left: Setup, right: Setup, capacity: Capacity, alphabet: [Call], depth: Int) {
-  search = searched(Pair.blank(left, right, capacity), alphabet, depth)
+fn expect_as_models(
+  left: Setup,
+  right: Setup,
+  capacity: Capacity,
+  alphabet: [Call],
+  depth: Int,
+  max_states: Int = no_limit,
+) {
+  search = Search.run(Pair.blank(left, right, capacity), alphabet, depth, _ => {}, max_states)
   expected = search_models(
     Model { setup: left, capacity },
     Model { setup: right, capacity },
     alphabet,
     depth,
+    max_states,
   )
   expect search.examples().map(example => (example.disagreement, example.steps))
     == expected.examples.into_list()
-  expect search.expanded == expected.expanded
+  expect search.expanded == expected.expanded and search.depth == expected.depth
+  expect search.is_cut_short() == expected.is_cut_short
 }
 
 test "it finds the same states and disagreements as a search of the models" (
@@ -163,6 +187,51 @@ test "a search is exhausted at the same depth, whether or not that's its limit" 
     search = Search.run(blank, alphabet, depth, _ => {}, batch_size: Int(size) + 1)
     expect search.depth == depth and search.is_exhausted() == (depth == end)
     expect search.graph.states.size() <= search.expanded + 1
+  }
+}
+
+type SmallLimit = Int where 1 <= it <= 150
+
+test "a limit stops a search where it stops the models'" (
+  left: Setup,
+  right: Setup,
+  capacity: Capacity,
+  max_states: SmallLimit,
+) {
+  expect_as_models(left, right, capacity, calls_over(2, Verb.all), 99, max_states)
+}
+
+// This world has 11 states, and is exhausted at depth 5.
+test "a limit only changes a search that would pass it, and only finished depths count" {
+  blank = Pair.blank(
+    Setup { design: :entries },
+    Setup { design: :records },
+    Capacity { blocks: 1, records: 1 },
+  )
+  alphabet = calls_over(1, Verb.all)
+  (depth, max_states, batch_size) = (each(1..=6), each(1..=12), each(1, 2, 1024))
+  var finished = List<Int>()
+  search = Search.run(
+    blank,
+    alphabet,
+    depth,
+    so_far => finished.push(so_far.depth),
+    max_states,
+    batch_size,
+  )
+  expect finished == List.filled_by(search.depth, at => at + 1)
+  expect search.graph.states.size() <= max_states + 1
+
+  whole = searched(blank, alphabet, depth)
+  expect search.is_cut_short() == (whole.expanded > max_states)
+  if search.is_cut_short() {
+    expect search.expanded == max_states and not search.is_exhausted()
+    expect search.examples() == whole.examples()[..search.disagreement_count()]
+    expect searched(blank, alphabet, search.depth).expanded <= max_states
+    expect searched(blank, alphabet, search.depth + 1).expanded > max_states
+  } else {
+    expect search.examples() == whole.examples() and search.expanded == whole.expanded
+    expect search.depth == whole.depth and search.is_exhausted() == whole.is_exhausted()
   }
 }
 
