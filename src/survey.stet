@@ -10,7 +10,7 @@ import ./draft { Draft, Question, SetupPair }
 import ./file_system { Capacity }
 import ./options { Setup }
 import ./pair { Pair }
-import ./search { Depth, Search }
+import ./search { Depth, Search, StateLimit, no_limit }
 import ./sequence { can_be_found, is_over, reached, shown, stays_faithful }
 import ./volume { Volume }
 
@@ -29,6 +29,7 @@ pub data Section {
   pair_count: Size = 0,
   depth: Size = 0,            // the greatest of any pair's search
   is_exhausted: Bool = true,  // whether every pair's search was
+  cut_depth: Size? = none,    // the least depth of any pair's search that was cut short
 }
 
 pub type Survey {
@@ -36,6 +37,7 @@ pub type Survey {
   pub readonly capacity: Capacity,
   pub readonly alphabet: List<Call>,
   pub readonly max_depth: Depth,
+  pub readonly max_states: StateLimit,
   pub readonly sections: List<Section>,
 }
   claim @sections.map(section => section.question) == @draft.questions()
@@ -118,25 +120,34 @@ spec fn Section.lists_within(self, length: Int) -> Bool {
   any _, finding in @findings { finding.example.steps.size <= length }
 }
 
-pub fn Survey.run(draft: Draft, capacity: Capacity, alphabet: [Call], max_depth: Depth) -> Survey {
+pub fn Survey.run(
+  draft: Draft,
+  capacity: Capacity,
+  alphabet: [Call],
+  max_depth: Depth,
+  max_states: StateLimit = no_limit,
+) -> Survey {
   claim result.draft == draft and result.capacity == capacity
   claim result.alphabet == alphabet and result.max_depth == max_depth
 
   sections = draft.questions().map(question => {
-    Section.run(question, draft.pairs(question), capacity, alphabet, max_depth)
+    Section.run(question, draft.pairs(question), capacity, alphabet, max_depth, max_states)
   })
 
-  Survey { draft, capacity, alphabet, max_depth, sections }
+  Survey { draft, capacity, alphabet, max_depth, max_states, sections }
 }
 
 pub fn Survey.pair_count(self) -> Int { @sections.sum(section => section.pair_count) }
 pub fn Survey.is_exhausted(self) -> Bool { @sections.all(section => section.is_exhausted) }
+pub fn Survey.is_cut_short(self) -> Bool { @sections.any(section => section.cut_depth is not none) }
 
+// Every pair has been searched to this depth, or else to its end.
 pub fn Survey.depth(self) -> Size {
   claim result == @max_depth or (result < @max_depth and @is_exhausted())
   claim every section in @sections { section.depth <= result }
 
-  @sections.map(section => section.depth).max() else 0
+  deepest = @sections.map(section => section.depth).max() else 0
+  @sections.filter_map(section => section.cut_depth).min() else deepest
 }
 
 // A search already uses every core, so the pairs take turns, and only one has its states in memory.
@@ -146,6 +157,7 @@ fn Section.run(
   capacity: Capacity,
   alphabet: [Call],
   max_depth: Depth,
+  max_states: StateLimit,
 ) -> Section {
   claim result.question == question and result.reaches(max_depth)
   claim every disagreement, finding in result.findings {
@@ -167,10 +179,21 @@ fn Section.run(
       section.covers(Pair.blank(done.left, done.right, capacity), alphabet, max_depth)
     }
 
-    search = Search.run(Pair.blank(pair.left, pair.right, capacity), alphabet, max_depth, _ => {})
+    blank = Pair.blank(pair.left, pair.right, capacity)
+    search = Search.run(blank, alphabet, max_depth, _ => {}, max_states)
     section.depth = max(section.depth, search.depth)
     section.is_exhausted = section.is_exhausted and search.is_exhausted()
+    if search.is_cut_short() {
+      section.cut_depth = min(section.cut_depth else search.depth, search.depth)
+    }
+
     record(edit section.findings, pair, search.examples())
+  }
+
+  // A pair that stopped at this depth may show any disagreement with one more call, so an example
+  // that's longer than that may not be a shortest one.
+  if section.cut_depth is some(depth) {
+    section.findings.retain((_, finding) => finding.example.steps.size <= depth + 1)
   }
 
   section

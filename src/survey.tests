@@ -4,6 +4,7 @@ import ./options { Setup }
 import ./scripts { draft_of }
 
 type SmallDepth = Int where 1 <= it <= 5
+type SmallLimit = Int where 1 <= it <= 60
 
 // A bit for each rule that's allowed.
 type TwoBits = Int where 1 <= it <= 3
@@ -73,31 +74,53 @@ fn expect_summary(section: Section, sightings: [Sighting], drawn: DrawnDraft, ch
   }
 }
 
-fn expect_as_searches(drawn: DrawnDraft, capacity: Capacity, alphabet: [Call], depth: Depth) {
-  survey = Survey.run(drawn.draft(), capacity, alphabet, depth)
+// Leaves out each disagreement that a search may have stopped too soon to find a shorter way to.
+fn known_shortest(sightings: [Sighting], searches: [Search]) -> List<Sighting> {
+  sure = sightings.filter(sighting => {
+    searches.all(
+      search => not search.is_cut_short() or search.depth >= sighting.example.steps.size - 1
+    )
+  })
+
+  kept = Set.of(sure.map(sighting => sighting.example.disagreement))
+  sightings.filter(sighting => kept.has(sighting.example.disagreement))
+}
+
+fn expect_as_searches(
+  drawn: DrawnDraft,
+  capacity: Capacity,
+  alphabet: [Call],
+  depth: Depth,
+  max_states: StateLimit = no_limit,
+) {
+  survey = Survey.run(drawn.draft(), capacity, alphabet, depth, max_states)
   var searches = List<Search>(), section_count = 0
   for choice, rules in drawn.allowed() {
     for at, earlier in rules {
       for later in rules[at + 1..] {
         var sightings = List<Sighting>()
+        first_search = searches.size
         for left in drawn.setups().filter(setup => setup[choice] == earlier) {
           right = left[..choice] + [later] + left[choice + 1..]
           pair = SetupPair { left: setup_of(left), right: setup_of(right) }
-          search = Search.run(Pair.blank(pair.left, pair.right, capacity), alphabet, depth, _ => {})
+          blank = Pair.blank(pair.left, pair.right, capacity)
+          search = Search.run(blank, alphabet, depth, _ => {}, max_states)
           sightings += search.examples().map(example => Sighting { rules: left, pair, example })
           searches.push(search)
         }
 
         section = survey.sections[section_count]
         expect "{section.question.left} {section.question.right}" == "{earlier} {later}"
-        expect_summary(section, sightings, drawn, choice)
+        expect_summary(section, known_shortest(sightings, searches[first_search..]), drawn, choice)
         section_count += 1
       }
     }
   }
 
   expect survey.sections.size == section_count and survey.pair_count() == searches.size
-  expect survey.depth() == (searches.map(search => search.depth).max() else 0)
+  cut_depths = searches.filter(search => search.is_cut_short()).map(search => search.depth)
+  expect survey.is_cut_short() == (cut_depths.size > 0)
+  expect survey.depth() == (cut_depths.min() else searches.map(search => search.depth).max() else 0)
   expect survey.is_exhausted() == searches.all(search => search.is_exhausted())
 }
 
@@ -115,6 +138,39 @@ test "a survey is only exhausted once its deepest search is" {
   drawn = DrawnDraft { design: 3, rename: 1, unlink: 5, full: 3 }
   alphabet = calls_over(1, [:create, :unlink, :append, :open, :write])
   expect_as_searches(drawn, Capacity { blocks: 1, records: 2 }, alphabet, each(1..=9))
+}
+
+test "a survey with a limit sums up searches that each have that limit" (
+  drawn: DrawnDraft,
+  capacity: Capacity,
+  max_states: SmallLimit,
+) {
+  set_time_limit(120s)
+  expect_as_searches(drawn, capacity, calls_over(1, Verb.all), 6, max_states)
+}
+
+// The pairs' levels end at different counts, so a limit stops them at different depths. With one
+// block and 12 states, `entries` finds in five calls what `records` would have shown in four.
+test "a limit never makes a survey list a longer example, or miss one within its depth" {
+  set_time_limit(120s)
+  drawn = DrawnDraft { design: 3, rename: 1, unlink: 3, full: 3 }
+  size = each(1, 4)
+  capacity = Capacity { blocks: size, records: size }
+  alphabet = calls_over(1, Verb.all)
+  whole = Survey.run(drawn.draft(), capacity, alphabet, 7)
+  for max_states in 1..=60 {
+    survey = Survey.run(drawn.draft(), capacity, alphabet, 7, max_states)
+    for at, section in survey.sections {
+      shortest = whole.sections[at].findings
+      expect section.findings.all((disagreement, finding) => {
+        shortest.get(disagreement)?.example.steps.size == finding.example.steps.size
+      })
+
+      expect shortest.all((disagreement, finding) => {
+        section.findings.has(disagreement) or finding.example.steps.size > survey.depth()
+      })
+    }
+  }
 }
 
 test "two setups that differ in any choices never disagree sooner than a survey's examples" (
