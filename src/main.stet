@@ -13,7 +13,7 @@ import ./file_system { Capacity, DataBlocks, RecordCount }
 import ./options { Setup }
 import ./pair { Pair }
 import ./report { Scope }
-import ./search { Depth, Search }
+import ./search { Depth, Search, StateLimit, no_limit }
 import ./survey { Survey }
 
 const usual_left = Setup { design: :entries }
@@ -42,9 +42,10 @@ type Command =
   | replay(calls: Calls)                 // make these calls on blank volumes, and print the answers
 
 data SearchOptions {
-  depth: Depth = 7,      // the most calls in a sequence
-  names: NameCount = 3,  // how many of the names a, b, c and d to use
-  without: List<Verb>,   // leave out this kind of call
+  depth: Depth = 7,         // the most calls in a sequence
+  names: NameCount = 3,     // how many of the names a, b, c and d to use
+  without: List<Verb>,      // leave out this kind of call
+  max_states: StateLimit?,  // stop each search once it has gone through this many states
 }
 
 SearchOptions is cli.Cli { without as "--without CALL" }
@@ -97,13 +98,20 @@ fn run(arguments: Arguments) -> Text {
     :search(options) => {
       scope = scope_of(capacity, options)
       alphabet = calls_over(scope.name_count, scope.verbs)
-      search = Search.run(blank, alphabet, options.depth, show_progress)
+      search =
+        Search.run(blank, alphabet, options.depth, show_progress, options.max_states else no_limit)
       report.search_report(left, right, scope, search)
     }
     :survey(draft, options) => {
       scope = scope_of(capacity, options)
       alphabet = calls_over(scope.name_count, scope.verbs)
-      survey = Survey.run(Draft { selections: draft.allow }, capacity, alphabet, options.depth)
+      survey = Survey.run(
+        Draft { selections: draft.allow },
+        capacity,
+        alphabet,
+        options.depth,
+        options.max_states else no_limit,
+      )
       report.survey_report(scope, survey)
     }
   }

@@ -421,3 +421,348 @@ test "the help gives the setups that are used by default" with scenarios {
     expect help.contains("the other ({usual_right} by default)\n")
   })
 }
+
+test "a search that's cut short says so, and reports what it found" with scenarios {
+  expected = """
+    Left:   entries,rename=replace,unlink=keep,full=short
+    Right:  records,rename=replace,unlink=keep,full=short
+    Free:   4 blocks of 16 bytes, and 4 records if the design has them
+    Names:  a b c
+    Calls:  create mkdir unlink rmdir rename link append truncate stat cat list open read write close
+    Sizes:  8 or 40 for append and write, 0 or 24 for truncate
+    Depth:  5, through 1,498 states. Longer sequences weren't tried.
+    Limit:  Cut short by --max-states 1498.
+    Found:  13 distinct disagreements
+
+    1. Can a file have more than one name?
+
+      1.1 link from a file to a new name: left fails with unsupported, right succeeds
+          create a          ok
+          link a b          left: error unsupported | right: ok
+
+    2. What becomes of an open file that loses its last name?
+
+      2.1 rmdir on an empty directory: left fails with not_empty, right succeeds
+          mkdir a           ok
+          create a/a        ok
+          open a/a          ok
+          unlink a/a        ok
+          rmdir a           left: error not_empty | right: ok
+
+    3. How much of a write goes in when it doesn't all fit, and what is the caller told?
+
+      3.1 write on a file: left writes part, right succeeds
+          create a          ok
+          create b          ok
+          mkdir c           ok
+          append a 40       left: wrote 32 | right: wrote 40
+
+      3.2 write on a file: they write different parts
+          create a          ok
+          mkdir b           ok
+          mkdir c           ok
+          append a 40       left: wrote 16 | right: wrote 32
+
+      3.3 write on a file: left fails with no_space, right succeeds
+          create a          ok
+          truncate a 24     ok
+          append a 40       wrote 40
+          append a 8        left: error no_space | right: wrote 8
+
+      3.4 write on a file: left fails with no_space, right writes part
+          create a          ok
+          truncate a 24     ok
+          append a 40       wrote 40
+          append a 40       left: error no_space | right: wrote 16
+
+    4. Which other calls can run out of space?
+
+      4.1 mkdir on a new name: left fails with no_space, right succeeds
+          create a          ok
+          create b          ok
+          append a 40       wrote 40
+          mkdir c           left: error no_space | right: ok
+
+      4.2 truncate on a file: left fails with no_space, right succeeds
+          create a          ok
+          create b          ok
+          append a 40       wrote 40
+          truncate b 24     left: error no_space | right: ok
+
+      4.3 create on a new name: left fails with no_space, right succeeds
+          create a          ok
+          mkdir b           ok
+          append a 40       wrote 40
+          create c          left: error no_space | right: ok
+
+      4.4 create on a new name: left succeeds, right fails with no_space
+          create a          ok
+          create b          ok
+          mkdir c           ok
+          create c/a        ok
+          create c/b        left: ok | right: error no_space
+
+      4.5 mkdir on a new name: left succeeds, right fails with no_space
+          create a          ok
+          create b          ok
+          mkdir c           ok
+          create c/a        ok
+          mkdir c/b         left: ok | right: error no_space
+
+      4.6 rename from a file to a new name: left fails with no_space, right succeeds
+          create a          ok
+          mkdir b           ok
+          create b/a        ok
+          append a 40       wrote 40
+          rename b/a c      left: error no_space | right: ok
+
+      4.7 rename from a directory to a new name: left fails with no_space, right succeeds
+          create a          ok
+          mkdir b           ok
+          mkdir b/a         ok
+          append a 40       wrote 32
+          rename b/a c      left: error no_space | right: ok
+
+    """
+  with_tool(() => {
+    expect run_command("search --max-states 1498") == CommandResult { stdout: expected }
+  })
+}
+
+test "a limit makes a large depth affordable" with scenarios {
+  expected = """
+    Left:   entries,rename=replace,unlink=keep,full=short
+    Right:  records,rename=replace,unlink=keep,full=short
+    Free:   10 blocks of 16 bytes, and 7 records if the design has them
+    Names:  a b c d
+    Calls:  create mkdir unlink rmdir rename link append truncate stat cat list open read write close
+    Sizes:  8 or 40 for append and write, 0 or 24 for truncate
+    Depth:  4, through 602 states. Longer sequences weren't tried.
+    Limit:  Cut short by --max-states 602.
+    Found:  3 distinct disagreements
+
+    1. Can a file have more than one name?
+
+      1.1 link from a file to a new name: left fails with unsupported, right succeeds
+          create a          ok
+          link a b          left: error unsupported | right: ok
+
+    2. How large can a file be?
+
+      2.1 write on a file: left succeeds, right writes part
+          create a          ok
+          append a 8        wrote 8
+          append a 40       wrote 40
+          append a 40       left: wrote 40 | right: wrote 32
+
+      2.2 write on a file: left succeeds, right fails with too_large
+          create a          ok
+          append a 40       wrote 40
+          append a 40       wrote 40
+          append a 8        left: wrote 8 | right: error too_large
+
+    """
+  with_tool(() => {
+    expect run_command("search --names 4 --blocks 10 --records 7 --depth 20 --max-states 602")
+      == CommandResult { stdout: expected }
+  })
+}
+
+test "a search that reaches its depth on its last allowed state isn't cut short" with scenarios {
+  expected = """
+    Left:   entries,rename=replace,unlink=keep,full=short
+    Right:  records,rename=replace,unlink=keep,full=short
+    Free:   4 blocks of 16 bytes, and 4 records if the design has them
+    Names:  a b c
+    Calls:  create mkdir unlink rmdir rename link append truncate stat cat list open read write close
+    Sizes:  8 or 40 for append and write, 0 or 24 for truncate
+    Depth:  3, through 49 states. Longer sequences weren't tried.
+    Found:  1 distinct disagreement
+
+    1. Can a file have more than one name?
+
+      1.1 link from a file to a new name: left fails with unsupported, right succeeds
+          create a          ok
+          link a b          left: error unsupported | right: ok
+
+    """
+  with_tool(() => {
+    expect run_command("search --depth 3 --max-states 49") == CommandResult { stdout: expected }
+  })
+}
+
+test "a search that runs out of states on its last allowed one isn't cut short" with scenarios {
+  expected = """
+    Left:   entries,rename=replace,unlink=keep,full=short
+    Right:  records,rename=replace,unlink=keep,full=short
+    Free:   1 block of 16 bytes, and 1 record if the design has them
+    Names:  a
+    Calls:  create mkdir unlink rmdir rename link append truncate stat cat list open read write close
+    Sizes:  8 or 40 for append and write, 0 or 24 for truncate
+    Depth:  5, through 11 states. No new state was left, so longer sequences show nothing more.
+    Found:  3 distinct disagreements
+
+    1. Which other calls can run out of space?
+
+      1.1 truncate on a file: left fails with no_space, right succeeds
+          create a          ok
+          truncate a 24     left: error no_space | right: ok
+
+      1.2 create on a new name: left succeeds, right fails with no_space
+          mkdir a           ok
+          create a/a        left: ok | right: error no_space
+
+      1.3 mkdir on a new name: left succeeds, right fails with no_space
+          create a          ok
+          open a            ok
+          unlink a          ok
+          mkdir a           left: ok | right: error no_space
+
+    """
+  with_tool(() => {
+    expect run_command("search --names 1 --blocks 1 --records 1 --depth 30 --max-states 11")
+      == CommandResult { stdout: expected }
+  })
+}
+
+test "a survey says once that its searches were cut short" with scenarios {
+  expected = """
+    Allow:  design=entries rename=replace,files unlink=keep full=short,refuse
+    Free:   4 blocks of 16 bytes, and 4 records if the design has them
+    Names:  a b c
+    Calls:  create mkdir unlink rmdir rename link append truncate stat cat list open read write close
+    Sizes:  8 or 40 for append and write, 0 or 24 for truncate
+    Depth:  3, over 4 pairs. Longer sequences weren't tried.
+    Limit:  Cut short by --max-states 49.
+    Found:  6 distinct disagreements
+
+    1. rename: replace or files
+
+      1.1 rename from a directory to itself: left succeeds, right fails with exists
+          mkdir a           ok
+          rename a a        left: ok | right: error exists
+        Replay: fsdiff replay --left entries,rename=replace,unlink=keep,full=short --right entries,rename=files,unlink=keep,full=short --blocks 4 --records 4 'mkdir a' 'rename a a'
+
+      1.2 rename from a directory to a directory that isn't empty: left fails with not_empty, right fails with exists
+          mkdir a           ok
+          mkdir a/a         ok
+          rename a/a a      left: error not_empty | right: error exists
+        Replay: fsdiff replay --left entries,rename=replace,unlink=keep,full=short --right entries,rename=files,unlink=keep,full=short --blocks 4 --records 4 'mkdir a' 'mkdir a/a' 'rename a/a a'
+
+      1.3 rename from a directory to an empty directory: left succeeds, right fails with exists
+          mkdir a           ok
+          mkdir b           ok
+          rename a b        left: ok | right: error exists
+        Replay: fsdiff replay --left entries,rename=replace,unlink=keep,full=short --right entries,rename=files,unlink=keep,full=short --blocks 4 --records 4 'mkdir a' 'mkdir b' 'rename a b'
+
+      1.4 rename from a file to a directory that isn't empty: left fails with is_directory, right fails with exists
+          mkdir a           ok
+          create a/a        ok
+          rename a/a a      left: error is_directory | right: error exists
+        Replay: fsdiff replay --left entries,rename=replace,unlink=keep,full=short --right entries,rename=files,unlink=keep,full=short --blocks 4 --records 4 'mkdir a' 'create a/a' 'rename a/a a'
+
+      1.5 rename from a file to an empty directory: left fails with is_directory, right fails with exists
+          create a          ok
+          mkdir b           ok
+          rename a b        left: error is_directory | right: error exists
+        Replay: fsdiff replay --left entries,rename=replace,unlink=keep,full=short --right entries,rename=files,unlink=keep,full=short --blocks 4 --records 4 'create a' 'mkdir b' 'rename a b'
+
+    2. full: short or refuse
+
+      2.1 write on a file: left writes part, right fails with no_space
+          create a          ok
+          append a 40       wrote 40
+          append a 40       left: wrote 24 | right: error no_space
+        Replay: fsdiff replay --left entries,rename=replace,unlink=keep,full=short --right entries,rename=replace,unlink=keep,full=refuse --blocks 4 --records 4 'create a' 'append a 40' 'append a 40'
+
+    """
+  with_tool(() => {
+    draft = allowing("design=entries rename=replace,files unlink=keep full=short,refuse")
+    expect run_command("survey {draft} --max-states 49") == CommandResult { stdout: expected }
+  })
+}
+
+test "each of a survey's pairs has the whole limit to itself" with scenarios {
+  expected = """
+    Allow:  design=entries,records rename=files,refuse unlink=keep full=short
+    Free:   4 blocks of 16 bytes, and 4 records if the design has them
+    Names:  a b c
+    Calls:  create mkdir unlink rmdir rename link append truncate stat cat list open read write close
+    Sizes:  8 or 40 for append and write, 0 or 24 for truncate
+    Depth:  3, over 4 pairs. Longer sequences weren't tried.
+    Found:  4 distinct disagreements
+
+    1. design: entries or records
+
+      1.1 link from a file to a new name: left fails with unsupported, right succeeds
+          create a          ok
+          link a b          left: error unsupported | right: ok
+        Replay: fsdiff replay --left entries,rename=files,unlink=keep,full=short --right records,rename=files,unlink=keep,full=short --blocks 4 --records 4 'create a' 'link a b'
+
+    2. rename: files or refuse
+
+      2.1 rename from a file to itself: left succeeds, right fails with exists
+          create a          ok
+          rename a a        left: ok | right: error exists
+        Replay: fsdiff replay --left entries,rename=files,unlink=keep,full=short --right entries,rename=refuse,unlink=keep,full=short --blocks 4 --records 4 'create a' 'rename a a'
+
+      2.2 rename from a directory to a file: left fails with not_directory, right fails with exists
+          create a          ok
+          mkdir b           ok
+          rename b a        left: error not_directory | right: error exists
+        Replay: fsdiff replay --left entries,rename=files,unlink=keep,full=short --right entries,rename=refuse,unlink=keep,full=short --blocks 4 --records 4 'create a' 'mkdir b' 'rename b a'
+
+      2.3 rename from a file to a file: left succeeds, right fails with exists
+          create a          ok
+          create b          ok
+          rename a b        left: ok | right: error exists
+        Replay: fsdiff replay --left entries,rename=files,unlink=keep,full=short --right entries,rename=refuse,unlink=keep,full=short --blocks 4 --records 4 'create a' 'create b' 'rename a b'
+
+    """
+  with_tool(() => {
+    draft = allowing("rename=files,refuse unlink=keep full=short")
+    expect run_command("survey {draft} --depth 3 --max-states 52")
+      == CommandResult { stdout: expected }
+  })
+}
+
+// Depth 2 takes 3 states, and depth 3 takes 9. The example is from the unfinished depth.
+test "a search that stops partway states the depth that it finished" with scenarios {
+  with_tool(() => {
+    printed = run_command("search --left records,unlink=refuse --names 1 --max-states 8").stdout
+    expect printed.contains("""
+      Depth:  2, through 8 states. Longer sequences weren't tried.
+      Limit:  Cut short by --max-states 8.
+      Found:  1 distinct disagreement
+      """)
+    expect printed.ends_with("unlink a          left: error busy | right: ok\n")
+  })
+}
+
+test "a limit that's never reached changes nothing" with scenarios {
+  (command, limit) = (each("search", "survey"), each("9", "9223372036854775807"))
+  with_tool(() => {
+    unlimited = "{command} --names 1 --depth 3"
+    expect run_command("{unlimited} --max-states {limit}") == run_command(unlimited)
+  })
+}
+
+test "a wrong limit is refused by name" with scenarios {
+  arguments = each(
+    "search --max-states 0",
+    "search --max-states -1",
+    "search --max-states 1.5",
+    "search --max-states 1,000",
+    "search --max-states 9223372036854775808",
+    "search --max-states",
+    "survey --max-states 0",
+    "survey --max-states many",
+    "replay --max-states 5 'create a'",
+  )
+  with_tool(() => {
+    outcome = run_command(arguments)
+    expect outcome.exit_code == 2
+      and outcome.stdout == ""
+      and outcome.stderr.contains("--max-states")
+  })
+}

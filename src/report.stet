@@ -26,7 +26,8 @@ pub fn search_report(left: Setup, right: Setup, scope: Scope, search: Search) ->
 
   examples = search.examples()
   searched = sides_lines(left, right) + scope_lines(scope)
-  "{searched}{depth_line(search)}{found_line(examples.size)}{grouped(examples, search.blank)}"
+  limit = limit_line(search.is_cut_short(), search.max_states)
+  "{searched}{depth_line(search)}{limit}{found_line(examples.size)}{grouped(examples, search.blank)}"
 }
 
 pub fn survey_report(scope: Scope, survey: Survey) -> Text {
@@ -35,10 +36,11 @@ pub fn survey_report(scope: Scope, survey: Survey) -> Text {
   claim result.contains(survey_depth_line(survey))
 
   allowed = spaced(Choice.all.map(choice => survey.draft.allowed(choice)))
+  limit = limit_line(survey.is_cut_short(), survey.max_states)
   found = found_line(survey.sections.sum(section => section.findings.size))
   var sections = ""
   for index, section in survey.sections { sections.add(section_lines(index + 1, section, survey)) }
-  "Allow:  {allowed}\n{scope_lines(scope)}{survey_depth_line(survey)}{found}{sections}"
+  "Allow:  {allowed}\n{scope_lines(scope)}{survey_depth_line(survey)}{limit}{found}{sections}"
 }
 
 fn spaced(selections: [Selection]) -> Text { selections.map(each => "{each}").join(" ") }
@@ -78,6 +80,10 @@ fn survey_depth_line(survey: Survey) -> Text {
 table beyond_depth(is_exhausted: Bool) -> Str {
   true  => "No new state was left, so longer sequences show nothing more."
   false => "Longer sequences weren't tried."
+}
+
+fn limit_line(is_cut_short: Bool, max_states: Int) -> Text {
+  if is_cut_short { "Limit:  Cut short by --max-states {max_states}.\n" } else { "" }
 }
 
 fn found_line(count: Int) -> Text {
