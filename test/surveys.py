@@ -22,6 +22,8 @@ SURVEYS = [
     ({}, 10, 7, "--names 4 --depth 4"),
     ({}, 1, 2, "--names 2 --depth 99"),
     ({"rename": ["files"], "unlink": ["keep", "revoke"]}, 6, 2, "--names 1 --without truncate"),
+    ({}, 1, 1, "--names 1 --depth 99 --max-states 12"),
+    ({"rename": ["replace"]}, 4, 4, "--names 2 --depth 99 --max-states 1200"),
 ]
 
 
@@ -39,6 +41,14 @@ def sides(left, right):
     return f"--left {spelled(left)} --right {spelled(right)}"
 
 
+def depth_of(report):
+    return int(re.search(r"Depth:  (\d+)", report)[1])
+
+
+def cut_short(reports):
+    return [report for report in reports if "\nLimit:  " in report]
+
+
 def section_examples(allowed, choice, searches, free):
     """Returns the text of each example, without its number."""
     sightings = {}
@@ -46,9 +56,13 @@ def section_examples(allowed, choice, searches, free):
         for heading, steps in re.findall(r"^  \d+\.\d+ (.*)\n((?:      .*\n)+)", report, re.MULTILINE):
             sightings.setdefault(heading, []).append((steps, left, right))
 
+    stopped = cut_short(report for _, _, report in searches)
     examples = []
     for heading, seen in sightings.items():
         steps, left, right = min(seen, key=lambda sighting: sighting[0].count("\n"))
+        if any(depth_of(report) < steps.count("\n") - 1 for report in stopped):
+            continue  # That search may have missed a shorter one.
+
         only = {}
         for other, rules in allowed.items():
             with_rules = [rule for rule in rules if any(setup[other] == rule for _, setup, _ in seen)]
@@ -77,7 +91,8 @@ def expected_survey(allowed, free, options):
         reports += [report for _, _, report in searches]
         found += len(examples)
 
-    depth = max(int(re.search(r"Depth:  (\d+)", report)[1]) for report in reports)
+    stopped = cut_short(reports)
+    depth = min(map(depth_of, stopped)) if stopped else max(map(depth_of, reports))
     beyond = "No new state was left, so longer sequences show nothing more."
     if not all(beyond in report for report in reports):
         beyond = "Longer sequences weren't tried."
@@ -85,6 +100,7 @@ def expected_survey(allowed, free, options):
         f"Allow:  {' '.join(selections(allowed))}",
         *reports[0].splitlines()[2:6],
         f"Depth:  {depth}, over {len(reports)} pairs. {beyond}",
+        *{report.splitlines()[7] for report in stopped},
         f"Found:  {found} distinct disagreements",
         body,
     ])
