@@ -90,6 +90,7 @@ fn Graph.record(edit self, news: News, wanted: Int, from: ProofOnly<Size>) {
   proved require from < @distances.size and news.is_from(from)
   claim @extends(old self, (old @distances)[from] + 1)
   claim every item in news.disagreements { @found.has(item.0) }
+  claim @states.added.size <= max((old @states).added.size, wanted + 1)
   claim @states.added.size > wanted or every item in news.states { @states.added.has(item.0) }
 
   for (disagreement, move) in news.disagreements { _ = @found.get_or_insert(disagreement, move) }
@@ -149,6 +150,7 @@ pub fn Graph.expand_batch(
   proved require first + count <= @distances.size
   proved require every state in first..first + count { @distances[state] < length }
   claim @extends(old self, length)
+  claim @states.added.size <= max((old @states).added.size, wanted + 1)
   claim @has_expanded(first, first + count, alphabet, @states.added.size <= wanted)
 
   wants_states = @states.size() <= wanted

@@ -72,7 +72,12 @@ fn run(arguments: Arguments) -> Text {
       and reported.capacity.records == arguments.records
       and reported.name_count == asked.names
       and (every verb in Verb.all { reported.verbs.has(verb) != asked.without.has(verb) })
-      and (search.depth == asked.depth or (search.depth < asked.depth and search.is_exhausted()))
+      and search.reaches(asked.depth)
+      and (if asked.max_states is some(limit) {
+        search.max_states == limit and search.expanded <= limit
+      } else {
+        not search.is_cut_short()
+      })
   }
 
   claim if arguments.command is :search(_) { report.search_report returned result }
@@ -86,6 +91,11 @@ fn run(arguments: Arguments) -> Text {
       and reported.name_count == asked.names
       and (every verb in Verb.all { reported.verbs.has(verb) != asked.without.has(verb) })
       and survey.max_depth == asked.depth
+      and (if asked.max_states is some(limit) {
+        survey.max_states == limit
+      } else {
+        not survey.is_cut_short()
+      })
   }
 
   claim if arguments.command is :survey(_, _) { report.survey_report returned result }

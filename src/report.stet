@@ -23,6 +23,9 @@ pub fn search_report(left: Setup, right: Setup, scope: Scope, search: Search) ->
   proved require search.alphabet == calls_over(scope.name_count, scope.verbs)
   claim result.contains("Depth:  {search.depth},")
   claim result.contains(depth_line(search))
+  claim if search.is_cut_short() {
+    result.contains("Limit:  Cut short by --max-states {search.max_states}.\n")
+  }
 
   examples = search.examples()
   searched = sides_lines(left, right) + scope_lines(scope)
@@ -34,6 +37,9 @@ pub fn survey_report(scope: Scope, survey: Survey) -> Text {
   proved require survey.capacity == scope.capacity
   proved require survey.alphabet == calls_over(scope.name_count, scope.verbs)
   claim result.contains(survey_depth_line(survey))
+  claim if survey.is_cut_short() {
+    result.contains("Limit:  Cut short by --max-states {survey.max_states}.\n")
+  }
 
   allowed = spaced(Choice.all.map(choice => survey.draft.allowed(choice)))
   limit = limit_line(survey.is_cut_short(), survey.max_states)

@@ -30,20 +30,27 @@ pub type Search {
   pub readonly expanded: Size = 0,
 }
   claim reduced(@blank) == @graph.states.added[0]
-  claim is_within(@graph, @depth)
-  // The last level may leave out states, unless that would make the search seem exhausted.
+  // However deep it's asked to go, it expands no more states than its limit, and stores one more.
+  claim @expanded <= @max_states and @graph.states.added.size <= @max_states + 1
+  claim @depth <= @max_depth and is_within(@graph, @depth)
+  claim @is_cut_short() or has_found_within(@graph, @depth)
+  // The last level and the limit may leave out states, but never so that it seems exhausted.
   claim @graph.has_expanded(
     0,
     @expanded,
     @alphabet,
-    @depth < @max_depth or @expanded == @graph.states.added.size,
+    @graph.states.added.size <= (if @depth < @max_depth { @max_states } else { @expanded }),
   )
   claim covers(@graph, @alphabet, @depth, @expanded)
 
-// No state and no disagreement in the graph takes more than `depth` calls.
+// No state in the graph takes more than `depth` calls.
 spec fn is_within(graph: Graph, depth: Int) -> Bool {
-  (every distance in graph.distances { distance <= depth })
-    and (every _, move in graph.found { graph.distances[move.state] < depth })
+  every distance in graph.distances { distance <= depth }
+}
+
+// No disagreement in the graph takes more than `depth` calls.
+spec fn has_found_within(graph: Graph, depth: Int) -> Bool {
+  every _, move in graph.found { graph.distances[move.state] < depth }
 }
 
 // Every sequence of up to `depth` calls has been tried.
@@ -84,9 +91,8 @@ pub fn Search.run(
   max_states: StateLimit = no_limit,
   batch_size: BatchSize = 1024,
 ) -> Search {
-  // It only stops short of the depth that was asked for if there's nothing left to try.
-  claim result.depth == max_depth or (result.depth < max_depth and result.is_exhausted())
-  claim result.blank == blank and result.alphabet == alphabet
+  claim result.reaches(max_depth) and result.expanded <= max_states
+  claim result.blank == blank and result.alphabet == alphabet and result.max_states == max_states
 
   var search = Search {
     blank,
@@ -103,6 +109,16 @@ pub fn Search.run(
   search
 }
 
+// It only stopped short of this depth if there was nothing left to try, or if it used up its limit.
+// It's cut short just if it did that with more still to try.
+pub spec fn Search.reaches(self, depth: Int) -> Bool {
+  if @is_cut_short() {
+    @depth < depth and not @is_exhausted() and @expanded == @max_states
+  } else {
+    @depth == depth or (@depth < depth and @is_exhausted())
+  }
+}
+
 // If no state is left to expand, no longer sequence can show anything new.
 pub fn Search.is_exhausted(self) -> Bool { @expanded == @graph.states.size() }
 
@@ -113,8 +129,9 @@ pub fn Search.is_cut_short(self) -> Bool { @expanded == @max_states and not @is_
 
 // Tries the sequences that are one call longer. Returns false if the limit stopped it partway.
 fn Search.deepen(edit self, batch_size: BatchSize) -> Bool {
-  require @depth < @max_depth
+  require @depth < @max_depth, not @is_cut_short()
   claim @depth == if result { old @depth + 1 } else { old @depth }
+  claim before Graph.expand_batch(first: from, count: size) { from + size <= old @max_states }
 
   level_end = @graph.states.size()
   end = min(level_end, @max_states)
@@ -125,6 +142,7 @@ fn Search.deepen(edit self, batch_size: BatchSize) -> Bool {
   var first = @expanded
   while first < end {
     invariant 0 <= first <= end and @graph.extends(start, @depth + 1)
+    invariant @graph.states.added.size <= max(level_end, wanted + 1)
     invariant @graph.has_expanded(0, first, @alphabet, @graph.states.added.size <= wanted)
 
     count = min(batch_size, end - first)
@@ -137,6 +155,7 @@ fn Search.deepen(edit self, batch_size: BatchSize) -> Bool {
   }
 
   if end < level_end {
+    proof stays_covered(start, @graph, @alphabet, @depth, @expanded, end)
     @expanded = end
     return false
   }
@@ -162,7 +181,8 @@ pub fn Search.examples(self) -> List<Example> {
   claim result.size == @graph.found.size
   claim every example in result { example.is_reproduced_from(@blank) }
   claim every example in result {
-    is_over(@alphabet, example.calls()) and example.steps.size <= @depth
+    is_over(@alphabet, example.calls())
+      and example.steps.size <= (if @is_cut_short() { @depth + 1 } else { @depth })
   }
 
   // No disagreement is listed twice.

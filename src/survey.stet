@@ -46,20 +46,17 @@ pub type Survey {
   claim every section in @sections {
     every disagreement, finding in section.findings {
       @draft.has_pair(section.question, finding.pair)
-        and finding.shows(disagreement, @capacity, @alphabet, section.depth)
+        and finding.shows(disagreement, @capacity, @alphabet, section.longest())
     }
   }
 
   // No two such setups show a disagreement that the section lacks, or show one in fewer calls.
-  claim every section in @sections {
-    every pair: SetupPair {
-      if @draft.has_pair(section.question, pair) {
-        section.covers(Pair.blank(pair.left, pair.right, @capacity), @alphabet, @max_depth)
-      }
-    }
-  }
+  claim every section in @sections { section.covers_all(@draft, @capacity, @alphabet, @max_depth) }
 
   claim every section in @sections { section.reaches(@max_depth) }
+
+  // Only a limit cuts a search short.
+  claim @max_states < no_limit or every section in @sections { section.cut_depth is none }
 
 spec fn Finding.shows(
   self,
@@ -74,11 +71,32 @@ spec fn Finding.shows(
     and @example.is_reproduced_from(Pair.blank(@pair.left, @pair.right, capacity))
 }
 
-// Whatever a sequence shows on these volumes, the section has an example of it that's no longer.
+// The most calls that an example may have.
+spec fn Section.longest(self) -> Int {
+  if @cut_depth is some(cut) { cut + 1 } else { @depth }
+}
+
+// Whatever a sequence shows on these volumes, the section has an example of it that's no longer. If
+// a search was cut short, that only goes for sequences within its depth.
 spec fn Section.covers(self, blank: Pair, alphabet: [Call], depth: Int) -> Bool {
   every calls: List<Call> {
-    if can_be_found(blank, alphabet, calls) and (calls.size <= depth or @is_exhausted) {
+    if can_be_found(blank, alphabet, calls)
+        and (calls.size <= (@cut_depth else depth) or @is_exhausted) {
       shown(blank, calls) is some(disagreement) and has_within(@findings, disagreement, calls.size)
+    }
+  }
+}
+
+spec fn Section.covers_all(
+  self,
+  draft: Draft,
+  capacity: Capacity,
+  alphabet: [Call],
+  depth: Int,
+) -> Bool {
+  every pair: SetupPair {
+    if draft.has_pair(@question, pair) {
+      @covers(Pair.blank(pair.left, pair.right, capacity), alphabet, depth)
     }
   }
 }
@@ -87,9 +105,25 @@ spec fn has_within(findings: Findings, disagreement: Disagreement, length: Int) 
   findings.get(disagreement) is some(finding) and finding.example.steps.size <= length
 }
 
-// It only stopped short of this depth if there was nothing left to try.
+// It only stopped short of this depth if there was nothing left to try, or a search was cut short.
 spec fn Section.reaches(self, depth: Int) -> Bool {
-  @depth == depth or (@depth < depth and @is_exhausted)
+  if @cut_depth is some(cut) {
+    cut < depth and @depth <= depth and not @is_exhausted
+  } else {
+    @depth == depth or (@depth < depth and @is_exhausted)
+  }
+}
+
+// Wherever a limit stopped the searches, no pair shows a listed disagreement in fewer calls.
+pub proof fn examples_are_shortest(survey: Survey, at: Size, pair: SetupPair, calls: List<Call>) {
+  require calls.size <= 1 << 48, at < survey.sections.size
+  require survey.draft.has_pair(survey.sections[at].question, pair)
+  require can_be_found(Pair.blank(pair.left, pair.right, survey.capacity), survey.alphabet, calls)
+  claim every disagreement, finding in survey.sections[at].findings {
+    if shown(Pair.blank(pair.left, pair.right, survey.capacity), calls) == disagreement {
+      finding.example.steps.size <= calls.size
+    }
+  }
 }
 
 // However many choices two allowed setups differ in, they can't disagree sooner than an example.
@@ -106,7 +140,7 @@ pub proof fn nothing_is_hidden(survey: Survey, left: Setup, right: Setup, calls:
 // The calls are within the survey's scope, and the canonical form is faithful along them.
 spec fn Survey.extends_to(self, calls: [Call]) -> Bool {
   is_over(@alphabet, calls)
-    and (calls.size <= @max_depth or @is_exhausted())
+    and (calls.size <= @depth() or @is_exhausted())
     and every pair: SetupPair {
       stays_faithful(Pair.blank(pair.left, pair.right, @capacity), calls)
     }
@@ -129,9 +163,14 @@ pub fn Survey.run(
 ) -> Survey {
   claim result.draft == draft and result.capacity == capacity
   claim result.alphabet == alphabet and result.max_depth == max_depth
+  claim result.max_states == max_states
+  claim before Section.run(max_states: limit) { limit == max_states }
 
   sections = draft.questions().map(question => {
-    Section.run(question, draft.pairs(question), capacity, alphabet, max_depth, max_states)
+    section =
+      Section.run(question, draft.pairs(question), capacity, alphabet, max_depth, max_states)
+    prove section.covers_all(draft, capacity, alphabet, max_depth)
+    section
   })
 
   Survey { draft, capacity, alphabet, max_depth, max_states, sections }
@@ -143,8 +182,13 @@ pub fn Survey.is_cut_short(self) -> Bool { @sections.any(section => section.cut_
 
 // Every pair has been searched to this depth, or else to its end.
 pub fn Survey.depth(self) -> Size {
-  claim result == @max_depth or (result < @max_depth and @is_exhausted())
-  claim every section in @sections { section.depth <= result }
+  claim result == @max_depth or (result < @max_depth and (@is_exhausted() or @is_cut_short()))
+  claim every section in @sections { result <= (section.cut_depth else @max_depth) }
+  claim if @is_cut_short() {
+    any section in @sections { section.cut_depth == result }
+  } else {
+    every section in @sections { section.depth <= result }
+  }
 
   deepest = @sections.map(section => section.depth).max() else 0
   @sections.filter_map(section => section.cut_depth).min() else deepest
@@ -159,9 +203,13 @@ fn Section.run(
   max_depth: Depth,
   max_states: StateLimit,
 ) -> Section {
+  // Each pair's search has the whole limit to itself.
+  claim before Search.run(max_states: limit) { limit == max_states }
+  claim max_states < no_limit or result.cut_depth is none
+
   claim result.question == question and result.reaches(max_depth)
   claim every disagreement, finding in result.findings {
-    pairs.has(finding.pair) and finding.shows(disagreement, capacity, alphabet, result.depth)
+    pairs.has(finding.pair) and finding.shows(disagreement, capacity, alphabet, result.longest())
   }
 
   claim every pair in pairs {
@@ -171,8 +219,15 @@ fn Section.run(
   var section = Section { question, pair_count: pairs.size }
   for at, pair in pairs {
     invariant section.question == question and section.reaches(max_depth)
+    invariant max_states < no_limit or section.cut_depth is none
     invariant every disagreement, finding in section.findings {
-      pairs.has(finding.pair) and finding.shows(disagreement, capacity, alphabet, section.depth)
+      pairs.has(finding.pair)
+        and finding.shows(
+          disagreement,
+          capacity,
+          alphabet,
+          if section.cut_depth is none { section.depth } else { max_depth },
+        )
     }
 
     invariant every done in pairs[..at] {

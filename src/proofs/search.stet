@@ -48,11 +48,12 @@ proof fn covers_next_level(
   wants_states: Bool,
 ) {
   require is_within(earlier, depth),
+    has_found_within(earlier, depth),
     earlier.has_expanded(0, expanded, alphabet, true),
     covers(earlier, alphabet, depth, expanded)
   require later.extends(earlier, depth + 1),
     later.has_expanded(0, earlier.states.added.size, alphabet, wants_states)
-  claim is_within(later, depth + 1)
+  claim is_within(later, depth + 1) and has_found_within(later, depth + 1)
   claim covers(later, alphabet, depth + 1, earlier.states.added.size)
 
   prove is_within(later, depth + 1)
@@ -73,6 +74,31 @@ proof fn covers_next_level(
     } else if calls.size > 0 {
       disagreement_follows(later, alphabet, earlier.states.added.size, wants_states, calls)
     }
+  }
+}
+
+// Expanding only some of them loses nothing that was covered.
+proof fn stays_covered(
+  earlier: Graph,
+  later: Graph,
+  alphabet: [Call],
+  depth: Int,
+  expanded: Int,
+  end: Int,
+) {
+  require covers(earlier, alphabet, depth, expanded),
+    later.extends(earlier, depth + 1),
+    expanded <= end
+  claim covers(later, alphabet, depth, end)
+
+  prove later.states.added[0] == earlier.states.added[0]
+  prove every calls: List<Call> {
+    if is_over(alphabet, calls) {
+      (calls.size >= depth or has_state_of(later, calls, end))
+        and (calls.size > depth or has_disagreement_of(later, calls))
+    }
+  } by {
+    covers_one(earlier, alphabet, depth, expanded, calls)
   }
 }
 

@@ -45,7 +45,8 @@ proof fn agrees_unless_listed(
   depth: Int,
   calls: List<Call>,
 ) {
-  require section.covers(blank, alphabet, depth), calls.size <= depth or section.is_exhausted
+  require section.covers(blank, alphabet, depth),
+    calls.size <= (section.cut_depth else depth) or section.is_exhausted
   require calls.size <= 1 << 48, is_over(alphabet, calls), stays_faithful(blank, calls)
   claim section.lists_within(calls.size) or reached(blank, calls) is not none
 
