@@ -160,6 +160,8 @@ pub fn Graph.expand_batch(
     spec reach = @distances[first + i] + 1
     @record(news, wanted, proof_only(first + i))
     spec has_all = @states.added.size <= wanted
+
+    // Recording only adds to the graph, so the batch's earlier states stay expanded.
     proof extends_twice(old self, before, self, length, reach)
     proof stays_expanded(before, self, reach, first, first + i, alphabet, has_all)
     proof news_completes(old self, self, length, news, first + i, alphabet, has_all)

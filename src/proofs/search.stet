@@ -90,16 +90,6 @@ proof fn stays_covered(
     later.extends(earlier, depth + 1),
     expanded <= end
   claim covers(later, alphabet, depth, end)
-
-  prove later.states.added[0] == earlier.states.added[0]
-  prove every calls: List<Call> {
-    if is_over(alphabet, calls) {
-      (calls.size >= depth or has_state_of(later, calls, end))
-        and (calls.size > depth or has_disagreement_of(later, calls))
-    }
-  } by {
-    covers_one(earlier, alphabet, depth, expanded, calls)
-  }
 }
 
 proof fn covers_one(graph: Graph, alphabet: [Call], depth: Int, expanded: Int, calls: List<Call>) {
