@@ -8,6 +8,7 @@ the question that a specification would have to answer.
     tmp/fsdiff search
     tmp/fsdiff search --left entries,rename=refuse,unlink=revoke --right records,full=refuse
     tmp/fsdiff search --left records,full=spill --names 2 --depth 20 --without link
+    tmp/fsdiff search --names 4 --blocks 10 --records 7 --depth 20 --max-states 1000000
     tmp/fsdiff survey
     tmp/fsdiff replay 'mkdir a' 'create a/a' 'open a/a' 'unlink a/a' 'rmdir a'
 
@@ -60,7 +61,8 @@ This is part of its report:
 
 Every two allowed rules of one choice get a section, with the earlier rule on the left. It has a
 shortest example of each disagreement that any of its pairs shows. `Found` counts the examples, so a
-disagreement that's in two sections counts twice. `Depth` is the greatest of any pair's search.
+disagreement that's in two sections counts twice. `Depth` is the greatest of any pair's search,
+unless `--max-states` cuts one short.
 
 `Seen only with` gives the rules that those pairs had, for each other choice that allows more. It
 holds only within the stated depth: a longer sequence may show the disagreement with other rules too.
@@ -109,7 +111,7 @@ one that these don't. `--without CALL` leaves out a kind of call.
 Each state is renumbered into a canonical form, and each different block is stored once for all
 states. A volume has only so many states, so a deep search can run out of them, and then says that
 longer sequences show nothing more. All states stay in memory, at 100 to 150 bytes each, so raise
-the depth a step at a time. These times are for four cores.
+the depth a step at a time, or set a limit, as below. These times are for four cores.
 
 | Options for `search` | States | Time | Memory |
 |-|-:|-:|-:|
@@ -124,6 +126,33 @@ memory of its largest and some to spare, however many pairs it has.
 |-|-:|-:|-:|
 | none | 189 | 28 s | 37 MB |
 | `--names 4 --blocks 10 --records 7` | 189 | 7 min | 127 MB |
+
+## Setting a limit on states
+
+`--max-states N` stops a search once it has gone through N states, counted as its Depth line counts
+them. Whatever depth you ask for, it takes about the memory of any other search of N states: allow
+25 MB, and 150 bytes for each state.
+
+| Options for `search --names 4 --blocks 10 --records 7 --depth 20` | Depth | Time | Memory |
+|-|-:|-:|-:|
+| `--max-states 100000` | 6 | 0.8 s | 40 MB |
+| `--max-states 1000000` | 7 | 9 s | 172 MB |
+| `--max-states 5000000` | 8 | 42 s | 0.8 GB |
+
+A search that would have gone through more states is cut short, and its report says so. Otherwise
+the limit changes nothing.
+
+    Depth:  7, through 1,000,000 states. Longer sequences weren't tried.
+    Limit:  Cut short by --max-states 1000000.
+    Found:  18 distinct disagreements
+
+`Depth` is the last one that it finished, so no disagreement within it is left out. If it stopped
+partway through the next, it also lists what it had found there. Those examples are one call longer
+than `Depth`, and are still shortest ones, but other disagreements of that length may be missing.
+
+In a survey, each pair's search has N states of its own, so they can stop at different depths. If any
+is cut short, the report has the Limit line, and `Depth` is the least of those that were. A section
+lists a longer example only if all its pairs went far enough to rule out a shorter one.
 
 ## What's proved, checked and tested
 
@@ -141,10 +170,14 @@ and in src/survey.stet, and src/sequence.stet defines their terms.
 **Proved, with no such condition:**
 - A search is of the designs, options, names and kinds of call that you asked for. It tries each
   call over them, with the sizes above, and no other. It finds no disagreement twice.
-- Its report states a depth, and that's the one you asked for, unless no state was left sooner.
+- Its report states a depth, and that's the one you asked for, unless no state was left sooner or
+  it was cut short.
+- A search goes through no more than `--max-states` states, and stores at most one more. It's only
+  cut short once it has gone through that many, with a state left to try and short of its depth.
+  Its report then has the Limit line.
 - A survey has the names, calls and depth that you asked for too, and states its depth. It has a
   section for every two allowed rules of a choice, and each example is from two allowed setups that
-  differ only in its section's rules.
+  differ only in its section's rules. Each pair's search has the limit that you gave.
 - A call that fails changes nothing, unless it's a write under `full=spill`.
 
 These proofs are about runs that finish. None says that the program can't panic or run out of
@@ -172,10 +205,13 @@ memory.
 - Which disagreements count as the same. The proofs use the program's own rule, and the model has a
   separate one to compare it with.
 - That no state is counted twice, and that a report is the same on any number of cores.
+- That a limit leaves a search's order as it is, cuts it short just if it would have gone through
+  more states, and otherwise changes nothing in the report. That a survey has the Limit line just if
+  a pair's search is cut short. The memory that a limit allows was only measured, by hand.
 - That the two sides really differ on the question that an example is listed under.
 - Which rules `--allow` allows, and a survey's order, ties, counts, `Seen only with` lines and
   `Replay` commands. A script puts whole surveys together from what `search` prints, compares them
   with what `survey` prints, and runs each command. `slow/survey.sh` does so for the default survey.
-- Reading the command line, and a report's text apart from its Depth line. That includes the calls,
-  names and sizes that it gives, and that it prints every example. A script replays each printed
-  example on the volumes that its report names, and checks its heading's call and outcomes.
+- Reading the command line, and a report's text apart from its Depth and Limit lines. That includes
+  the calls, names and sizes that it gives, and that it prints every example. A script replays each
+  printed example on the volumes that its report names, and checks its heading's call and outcomes.
