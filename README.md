@@ -156,11 +156,14 @@ lists a longer example only if all its pairs went far enough to rule out a short
 
 ## What's proved, checked and tested
 
+Here a sequence starts from blank volumes, has only the report's calls, names and sizes, and ends at
+its first disagreement. So nothing is proved about a difference that only shows after another one.
+
 **Proved, if the canonical form is faithful,** which means that a call does the same to a state's
 canonical form as to the state. That condition is only tested. The claims are on `Search.examples`
 and in src/survey.stet, and src/sequence.stet defines their terms.
-- No shorter sequence over the report's calls, names and sizes shows an example's disagreement.
-- The search finds every disagreement that such a sequence within the stated depth shows.
+- No shorter sequence shows an example's disagreement.
+- The search finds every disagreement that a sequence within the stated depth shows.
 - If a report's Depth line says that longer ones show nothing more, they don't, at any length.
 - In a survey, those three hold for each section, over all the pairs of allowed setups that differ
   only in its rules.
@@ -172,12 +175,14 @@ and in src/survey.stet, and src/sequence.stet defines their terms.
   call over them, with the sizes above, and no other. It finds no disagreement twice.
 - Its report states a depth, and that's the one you asked for, unless no state was left sooner or
   it was cut short.
-- A search goes through no more than `--max-states` states, and stores at most one more. It's only
-  cut short once it has gone through that many, with a state left to try and short of its depth.
+- A search goes through no more than `--max-states` states, and stores at most one more. How much
+  memory that takes isn't proved, and was only measured by hand.
+- A search is only cut short once it has gone through that many states and still has more to try.
   Its report then has the Limit line.
-- A survey has the names, calls and depth that you asked for too, and states its depth. It has a
-  section for every two allowed rules of a choice, and each example is from two allowed setups that
-  differ only in its section's rules. Each pair's search has the limit that you gave.
+- A survey has the names and calls that you asked for, and gives each pair's search your limit. It
+  states the depth that you asked for, unless no state was left sooner or it has the Limit line.
+- A survey has a section for every two allowed rules of a choice. Each example is from two allowed
+  setups that differ only in its section's rules.
 - A call that fails changes nothing, unless it's a write under `full=spill`.
 
 These proofs are about runs that finish. None says that the program can't panic or run out of
@@ -206,12 +211,14 @@ memory.
   separate one to compare it with.
 - That no state is counted twice, and that a report is the same on any number of cores.
 - That a limit leaves a search's order as it is, cuts it short just if it would have gone through
-  more states, and otherwise changes nothing in the report. That a survey has the Limit line just if
-  a pair's search is cut short. The memory that a limit allows was only measured, by hand.
-- That the two sides really differ on the question that an example is listed under.
+  more states, and otherwise changes nothing in the report.
+- That a survey has the Limit line just if a pair's search is cut short, and then states as great a
+  depth as its searches allow.
+- That an example is listed under a question that could have caused it. The test doesn't always
+  require the two sides to differ on that question.
 - Which rules `--allow` allows, and a survey's order, ties, counts, `Seen only with` lines and
   `Replay` commands. A script puts whole surveys together from what `search` prints, compares them
   with what `survey` prints, and runs each command. `slow/survey.sh` does so for the default survey.
-- Reading the command line, and a report's text apart from its Depth and Limit lines. That includes
-  the calls, names and sizes that it gives, and that it prints every example. A script replays each
-  printed example on the volumes that its report names, and checks its heading's call and outcomes.
+- Reading the command line, and the rest of a report's text. That includes its counts, its calls,
+  names and sizes, and that it prints every example. A script replays each printed example on the
+  volumes that its report names, and checks its heading's call and outcomes.
