@@ -60,3 +60,63 @@
   or listed a longer one, and every `Replay` command printed its steps.
 - One search for each of the 2,916 ordered pairs of setups. None panicked. Their headings led to bug 2.
 - Odd numbers, wrong and repeated options, no calls, no free space, and a full or closed output.
+
+## 2027-01-08, at 33d1bde
+
+The code is as it was for the review above, so its two bugs still stand. I looked where it didn't.
+
+### Bugs
+
+1. **`open` doesn't check its path first while a file is open.** This is a small one. Both sides give
+   the same answer, so it only shows in `replay`, and changes no report.
+   - Input: `replay 'create a' 'open a' 'open b' 'open a/b'`.
+   - Right answer: `error missing` for `open b`, and `error not_directory` for `open a/b`, as when no
+     file is open. NOTES.md says "A call's paths are checked first", and makes no exception.
+   - What it did: it answered `error already_open` to both.
+
+### For the owner to decide
+
+- **Should a write be listed under "How much of a write goes in…" when no answer to that question
+  would settle it?** The default `search` lists four there, though both sides have `full=short`. 3.1 is
+  `create a`, `create b`, `mkdir c`, `append a 40`, which differs because the root of `entries` has
+  taken a block. 3.3 differs because `truncate` leaves a hole on `records`. With `full=spill` or
+  `full=refuse` on both sides, those two still disagree. A group could pick a `full` rule, and think
+  that they were settled. No heading asks how much space a directory or a hole takes.
+- **Should the default `search` list 4.8 under the open-file question?** It's `create a`, `mkdir b`,
+  `create b/a`, `append a 40`, `open a`, `rename b/a a`, under "Which other calls can run out of
+  space?". As in 2.1 and 2.2, an open file keeps its entry. With `unlink=revoke` or `unlink=refuse` on
+  both sides, they agree. NOTES.md puts such an example under `unlink` "if giving both sides the same
+  rule would make them agree", but these already share `keep`, so I don't count it as a bug.
+- **Should README.md give a survey its own memory allowance?** It only says "some to spare", and an
+  allowance that's mended for searches (bug 1 of the review above) could still be too low for a
+  survey. These are for `--names 4 --blocks 10 --records 7 --depth 20`, with `records` on both sides,
+  except that the 189 pairs have both designs. The growth slows, so it doesn't look like a leak.
+
+  | `--max-states` | One search | A survey |
+  |-:|-:|-|
+  | 100000 | 50 MB | 55 MB for 3 pairs, 63 MB for 18, 71 MB for 81, and 79 MB for 189 |
+  | 1000000 | 208 MB | 243 MB for 9 pairs, and 263 MB for 81 |
+
+- **Should README.md warn that a survey to the end is slow, or a survey show its progress?** The
+  default search ends in under a second, but `survey --depth 99` had printed nothing when I stopped it
+  after 500 s. The two `records` pairs that I tried each have 5,595,832 states, and take over 70 s and
+  658 MB. A survey has 81 pairs of that design.
+
+### What I tried without finding a bug
+
+- 1,500 random searches, with any free space, each run again with its sides swapped. The examples,
+  their questions and the Depth line were the same both ways.
+- A separate model in Python, in which each difference between the designs can be switched by itself,
+  gave the answers of all their 13,324 examples, apart from file contents, which I didn't compare. It
+  also told each example's cause, which led to the first two questions. Bug 2 of the review above also
+  shows between sides of different designs.
+- 150 random drafts in small worlds, surveyed to the end, against their pairs' searches. Examples,
+  order, ties, `Seen only with` and Depth lines all matched.
+- Eleven limits on the default survey. No section said `None found.` when one of its pairs had found
+  something.
+- A limited search and a limited survey on one to four cores, progress lines on a terminal, and Ctrl-C
+  and SIGTERM while busy.
+- The memory of README.md's three unlimited searches and its default survey, and of small limits just
+  past the end of a depth.
+- Moving an open file's directory out of any path's reach and back, the largest file on a full volume,
+  and calls with odd spaces or bytes.
