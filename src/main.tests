@@ -766,3 +766,23 @@ test "a wrong limit is refused by name" with scenarios {
       and outcome.stderr.contains("--max-states")
   })
 }
+
+test "open checks its path, even while a file is open" with scenarios {
+  expected = """
+    create a          ok
+    mkdir c           ok
+    open a            ok
+    open b            error missing
+    open a/b          error not_directory
+    open c            error is_directory
+    open a            error already_open
+    write 8           wrote 8
+    close             ok
+    cat a             [8 data]
+
+    """
+  with_tool(() => {
+    arguments = "replay 'create a' 'mkdir c' 'open a' 'open b' 'open a/b' 'open c' 'open a' 'write 8' close 'cat a'"
+    expect run_command(arguments) == CommandResult { stdout: expected }
+  })
+}
