@@ -1,5 +1,6 @@
 import ./alphabet { calls_over }
-import ./call { Verb }
+import ./call { FilePath, Verb }
+import ./file_system { Refusal }
 import ./model { Model }
 import ./options { Design }
 import ./scripts { calls_in, random_calls }
@@ -19,6 +20,49 @@ test "a volume says what a call would act on as the model does" (
     expect volume.situation(call) == model.situation(call)
     _ = volume.perform(call)
     _ = model.perform(call)
+  }
+}
+
+// What a call needs a path to lead to.
+type Need = file | directory | something | nothing | anything
+
+table needs(call: Call) -> List<(FilePath, Need)> {
+  :create(path) or :mkdir(path)               => [(path, :nothing)]
+  :unlink(path) or :cat(path) or :open(path)  => [(path, :file)]
+  :append(path, _) or :truncate(path, _)      => [(path, :file)]
+  :rmdir(path) or :list(some(path))           => [(path, :directory)]
+  :stat(path)                                 => [(path, :something)]
+  :rename(from, to)                           => [(from, :something), (to, :anything)]
+  :link(from, to)                             => [(from, :file), (to, :nothing)]
+  :list(none) or :read or :write(_) or :close => []
+}
+
+// Says what's wrong with a path, going only by what `stat` tells.
+fn path_fault(take volume: Volume, path: FilePath, need: Need) -> Refusal? {
+  if path.parent is some(name) and volume.perform(:stat(FilePath { name })) is :refused(reason) {
+    return reason
+  }
+
+  match (volume.perform(:stat(path)), need) {
+    (:refused(:missing), :nothing | :anything) => none
+    (:refused(reason), _) => reason
+    (_, :nothing) => :exists
+    (:directory, :file) => :is_directory
+    (:file(_, _), :directory) => :not_directory
+    else => none
+  }
+}
+
+test "a call with a wrong path is told so, whatever else stands in its way" (
+  setup: Setup,
+  capacity: Capacity,
+  seed: u64,
+) {
+  var volume = Volume.blank(setup, capacity)
+  for call in random_calls(seed, 400) {
+    faults = needs(call).filter_map(((path, need)) => path_fault(volume, path, need))
+    answer = volume.perform(call)
+    if faults.first() is some(reason) { expect answer == :refused(reason) }
   }
 }
 
