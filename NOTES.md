@@ -49,8 +49,8 @@
 - Under `full=short`, a write of which no byte fits fails. A write of 0 bytes never runs out of space.
 - A write that fails at the largest file size says `too_large`, even if the volume is full
   too. Running out of records is `no_space`, as running out of blocks is.
-- A call's paths are checked first, from left to right. So on `entries`, `link` only fails with
-  `unsupported` if it would otherwise have worked.
+- A call's paths are checked first, from left to right. So `open` only fails with `already_open`,
+  and `link` on `entries` with `unsupported`, if it would otherwise have worked.
 - Renaming something to itself, or to another name of the same file, succeeds and does nothing,
   unless the `rename` option refuses to replace it.
 - On `entries`, renaming within a directory never needs space.

@@ -87,8 +87,8 @@ fn Model.attempt(edit self, call: Call) -> Answer {
       return :listing(Name.all.filter(name => @has("{directory}/{name.name}")))
     }
     :open(path) => {
-      if @is_stale or @files.any(file => file.is_open) { fail Refusal.already_open }
       file = @file(@whole(path))
+      if @is_stale or @files.any(each => each.is_open) { fail Refusal.already_open }
       @files[file].is_open = true
     }
     :read => return :contents(@files[@open_file()].bytes)

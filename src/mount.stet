@@ -222,8 +222,9 @@ fn Mount.list(self, path: FilePath?) -> Answer {
 }
 
 fn Mount.open(edit self, path: FilePath) {
+  file = @node_of_kind(path, :file)
   if @handle != :closed { fail Refusal.already_open }
-  @handle = :open(@node_of_kind(path, :file))
+  @handle = :open(file)
 }
 
 fn Mount.open_file(self) -> Node {
