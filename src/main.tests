@@ -731,7 +731,7 @@ test "a search that stops partway states the depth that it finished" with scenar
   with_tool(() => {
     printed = run_command("search --left records,unlink=refuse --names 1 --max-states 8").stdout
     expect printed.contains("""
-      Depth:  2, through 8 states. Longer sequences weren't tried.
+      Depth:  2, through 8 states. Only some longer sequences were tried.
       Limit:  Cut short by --max-states 8.
       Found:  1 distinct disagreement
       """)
@@ -784,5 +784,18 @@ test "open checks its path, even while a file is open" with scenarios {
   with_tool(() => {
     arguments = "replay 'create a' 'mkdir c' 'open a' 'open b' 'open a/b' 'open c' 'open a' 'write 8' close 'cat a'"
     expect run_command(arguments) == CommandResult { stdout: expected }
+  })
+}
+
+// Depth 3 takes 49 states, and the 50th shows nothing new.
+test "the Depth line says whether any longer sequence was tried" with scenarios {
+  (limit, sentence) = each(
+    (49, "Longer sequences weren't tried."),
+    (50, "Only some longer sequences were tried."),
+    (100, "Only some longer sequences were tried."),
+  )
+  with_tool(() => {
+    expect run_command("search --max-states {limit}").stdout
+      .contains("Depth:  3, through {limit} states. {sentence}\n")
   })
 }
