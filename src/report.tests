@@ -1,6 +1,6 @@
 import ./call { Call }
 import ./pair { Pair }
-import ./scripts { calls_in }
+import ./scripts { calls_in, draft_of }
 
 // Returns the heading for a script whose last call is the first on which the two setups differ.
 fn heading_for(left: Str, right: Str, script: Str) -> Text? {
@@ -72,4 +72,51 @@ test "a call was tried just if the report reads as if it was" (scope: Scope, oth
   tried = calls_over(scope.name_count, scope.verbs)
   expect tried.all(call => seems_tried(text, call))
   expect seems_tried(text, other) == tried.has(other)
+}
+
+type SmallDepth = Int where 1 <= it <= 7
+
+// A search has tried a longer sequence just if it went through more states than this depth takes.
+fn went_past(search: Search, depth: Int) -> Bool {
+  search.expanded > Search.run(search.blank, search.alphabet, depth, _ => {}).expanded
+}
+
+fn true_ending(searches: [Search], depth: Int) -> Str {
+  if searches.any(search => went_past(search, depth)) {
+    ". Only some longer sequences were tried.\n"
+  } else if searches.all(search => search.is_exhausted()) {
+    ". No new state was left, so longer sequences show nothing more.\n"
+  } else {
+    ". Longer sequences weren't tried.\n"
+  }
+}
+
+test "a search's Depth line says what was tried, whatever the limit" (
+  left: Setup,
+  right: Setup,
+  capacity: Capacity,
+  depth: SmallDepth,
+) {
+  blank = Pair.blank(left, right, capacity)
+  for max_states in 1..=40 {
+    search = Search.run(blank, calls_over(1, Verb.all), depth, _ => {}, max_states)
+    expect depth_line(search).ends_with(true_ending([search], search.depth))
+  }
+}
+
+// One pair may finish a depth, or run out of states, past the depth at which another was stopped.
+test "a survey's Depth line says what any of its searches tried, whatever the limit" {
+  set_time_limit(120s)
+  draft = draft_of(each("rename=replace full=short", "rename=refuse unlink=refuse"))
+  size = each(0, 1, 4)
+  capacity = Capacity { blocks: size, records: size }
+  alphabet = calls_over(1, Verb.all)
+  for max_states in 1..=40 {
+    survey = Survey.run(draft, capacity, alphabet, 5, max_states)
+    searches = draft.questions().flat_map(question => draft.pairs(question)).map(pair => {
+      Search.run(Pair.blank(pair.left, pair.right, capacity), alphabet, 5, _ => {}, max_states)
+    })
+
+    expect survey_depth_line(survey).ends_with(true_ending(searches, survey.depth()))
+  }
 }

@@ -45,6 +45,18 @@ def depth_of(report):
     return int(re.search(r"Depth:  (\d+)", report)[1])
 
 
+def states_of(report):
+    return int(re.search(r"through ([\d,]+) state", report)[1].replace(",", ""))
+
+
+def went_past(depth, report, free, options):
+    """Returns whether a search went through more states than it takes to finish this depth."""
+    left, right = re.match(r"Left: +(.*)\nRight: +(.*)", report).groups()
+    scope = re.sub(r"--(depth|max-states) \d+", "", options)
+    shallow = run(*f"search --left {left} --right {right} {free} {scope} --depth {depth}".split())
+    return states_of(report) > states_of(shallow)
+
+
 def cut_short(reports):
     return [report for report in reports if "\nLimit:  " in report]
 
@@ -96,6 +108,8 @@ def expected_survey(allowed, free, options):
     beyond = "No new state was left, so longer sequences show nothing more."
     if not all(beyond in report for report in reports):
         beyond = "Longer sequences weren't tried."
+    if any(went_past(depth, report, free, options) for report in reports):
+        beyond = "Only some longer sequences were tried."
     return "\n".join([
         f"Allow:  {' '.join(selections(allowed))}",
         *reports[0].splitlines()[2:6],
