@@ -4,8 +4,6 @@
 - Should a survey that's cut short list examples that may not be the shortest? The ticket puts the
   report together from the pairs' searches, but a pair that stopped at depth 4 may show in 5 calls
   what another found in 6. Rule 9 forbids listing that one, so for now it's left out.
-- Should `Longer sequences weren't tried.` be reworded when a limit stops a search partway through a
-  depth? Some longer ones were tried then. The ticket only adds a line, so for now it stays.
 
 ## Rules that must always hold
 1. If I run a reported sequence on blank volumes, I get the disagreement that was reported.

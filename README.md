@@ -142,7 +142,7 @@ them. Whatever depth you ask for, it takes about the memory of any other search 
 A search that would have gone through more states is cut short, and its report says so. Otherwise
 the limit changes nothing.
 
-    Depth:  7, through 1,000,000 states. Longer sequences weren't tried.
+    Depth:  7, through 1,000,000 states. Only some longer sequences were tried.
     Limit:  Cut short by --max-states 1000000.
     Found:  18 distinct disagreements
 
@@ -153,6 +153,10 @@ than `Depth`, and are still shortest ones, but other disagreements of that lengt
 In a survey, each pair's search has N states of its own, so they can stop at different depths. If any
 is cut short, the report has the Limit line, and `Depth` is the least of those that were. A section
 lists a longer example only if all its pairs went far enough to rule out a shorter one.
+
+The Depth line says `Only some longer sequences were tried.` if any search behind the report tried a
+sequence that's longer than `Depth`, whether or not that showed anything. If none did, as when a
+search's limit falls just at the end of a depth, it says `Longer sequences weren't tried.`
 
 ## What's proved, checked and tested
 

@@ -72,7 +72,8 @@ fn depth_line(search: Search) -> Text {
   claim result.ends_with("longer sequences show nothing more.\n") == search.is_exhausted()
 
   states = search.expanded.with_noun("state", "states")
-  "Depth:  {search.depth}, through {states}. {beyond_depth(search.is_exhausted())}\n"
+  beyond = beyond_depth(search.is_exhausted(), search.longest_tried > search.depth)
+  "Depth:  {search.depth}, through {states}. {beyond}\n"
 }
 
 fn survey_depth_line(survey: Survey) -> Text {
@@ -80,12 +81,14 @@ fn survey_depth_line(survey: Survey) -> Text {
   claim result.ends_with("longer sequences show nothing more.\n") == survey.is_exhausted()
 
   pairs = survey.pair_count().with_noun("pair", "pairs")
-  "Depth:  {survey.depth()}, over {pairs}. {beyond_depth(survey.is_exhausted())}\n"
+  beyond = beyond_depth(survey.is_exhausted(), survey.has_tried_longer())
+  "Depth:  {survey.depth()}, over {pairs}. {beyond}\n"
 }
 
-table beyond_depth(is_exhausted: Bool) -> Str {
-  true  => "No new state was left, so longer sequences show nothing more."
-  false => "Longer sequences weren't tried."
+table beyond_depth(is_exhausted: Bool, has_tried_longer: Bool) -> Str {
+  true  | _     => "No new state was left, so longer sequences show nothing more."
+  false | true  => "Only some longer sequences were tried."
+  false | false => "Longer sequences weren't tried."
 }
 
 fn limit_line(is_cut_short: Bool, max_states: Int) -> Text {

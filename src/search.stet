@@ -26,6 +26,8 @@ pub type Search {
   graph: Graph,
   // Every sequence of up to this many calls has been tried.
   pub readonly depth: Size = 0,
+  // The most calls in any sequence that it tried. That's one more if it stopped partway.
+  pub readonly longest_tried: Size = 0,
   // Every call has been tried in this many of the states.
   pub readonly expanded: Size = 0,
 }
@@ -154,6 +156,7 @@ fn Search.deepen(edit self, batch_size: BatchSize) -> Bool {
     first += count
   }
 
+  @longest_tried = @depth + 1
   if end < level_end {
     proof stays_covered(start, @graph, @alphabet, @depth, @expanded, end)
     @expanded = end

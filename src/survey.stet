@@ -28,6 +28,7 @@ pub data Section {
   findings: Findings = Map(),
   pair_count: Size = 0,
   depth: Size = 0,            // the greatest of any pair's search
+  longest_tried: Size = 0,    // the most calls in a sequence that any pair's search tried
   is_exhausted: Bool = true,  // whether every pair's search was
   cut_depth: Size? = none,    // the least depth of any pair's search that was cut short
 }
@@ -194,6 +195,11 @@ pub fn Survey.depth(self) -> Size {
   @sections.filter_map(section => section.cut_depth).min() else deepest
 }
 
+// Returns whether any pair's search tried a sequence that's longer than the survey's depth.
+pub fn Survey.has_tried_longer(self) -> Bool {
+  @sections.any(section => section.longest_tried > @depth())
+}
+
 // A search already uses every core, so the pairs take turns, and only one has its states in memory.
 fn Section.run(
   question: Question,
@@ -237,6 +243,7 @@ fn Section.run(
     blank = Pair.blank(pair.left, pair.right, capacity)
     search = Search.run(blank, alphabet, max_depth, _ => {}, max_states)
     section.depth = max(section.depth, search.depth)
+    section.longest_tried = max(section.longest_tried, search.longest_tried)
     section.is_exhausted = section.is_exhausted and search.is_exhausted()
     if search.is_cut_short() {
       section.cut_depth = min(section.cut_depth else search.depth, search.depth)
