@@ -1,3 +1,4 @@
+import ./choice { Choice }
 import ./file_system { Capacity }
 import ./model { Model }
 import ./options { Setup }
@@ -57,28 +58,51 @@ test "a write can fail under full=short while it spills on the other side" {
   expect question_for("entries", "records,full=spill", 2, script) == Topic.failed_writes.question
 }
 
+// Returns whether blank models agree on all the calls, once both have one side's rule for a choice.
+fn agree_with_one_rule(choice: Choice, example: Example, left: Model, right: Model) -> Bool {
+  [choice.rule_in(left.setup), choice.rule_in(right.setup)].any(rule => {
+    var first = Model { setup: rule.applied_to(left.setup), capacity: left.capacity }
+    var second = Model { setup: rule.applied_to(right.setup), capacity: right.capacity }
+    for step in example.steps {
+      if first.perform(step.call) != second.perform(step.call) { return false }
+    }
+
+    true
+  })
+}
+
 // Returns whether the two sides really differ on the topic's question, in a way that could lead to
-// this step. The models are as the step left them.
-fn has_cause(topic: Topic, step: Step, left: Model, right: Model) -> Bool {
+// this example. The models are as its last step left them.
+fn has_cause(topic: Topic, example: Example, left: Model, right: Model) -> Bool {
+  step = example.steps[example.steps.size - 1]
   (left_rules, right_rules) = (left.setup.rules, right.setup.rules)
   answers = [step.left, step.right]
   full_rules = [left_rules.full, right_rules.full]
   designs_differ = left.setup.design != right.setup.design
-  lacks_space =
-    answers.has(:refused(:no_space)) or left.free_blocks() == 0 or right.free_blocks() == 0
+  lacks_space = left.free_blocks() == 0 or right.free_blocks() == 0
   meets_size_limit = answers.has(:refused(:too_large))
     or (left.files + right.files).any(file => file.bytes.size > 80)
+  looks_at_file = step.call is :stat(_) | :cat(_) | :read
+  is_unlink_cause = agree_with_one_rule(:unlink, example, left, right)
+  is_full_cause = left_rules.full != right_rules.full
+    and not is_unlink_cause
+    and (not designs_differ or agree_with_one_rule(:full, example, left, right))
   match topic {
     :links => step.call is :link(_, _) and designs_differ
     :replacing => step.call is :rename(_, _) and left_rules.rename != right_rules.rename
-    :open_files =>
-      left_rules.unlink != right_rules.unlink or (designs_differ and left_rules.unlink == :keep)
+    :open_files => (left_rules.unlink != right_rules.unlink
+        or (designs_differ and left_rules.unlink == :keep))
+      and (is_unlink_cause or answers.any(each => each is :refused(:busy | :stale | :not_empty)))
     :file_size => designs_differ and meets_size_limit
-    :full_writes => step.call is :append(_, _) | :write(_)
-      and (full_rules.count(rule => rule == :short) == 1 or (designs_differ and lacks_space))
-    :failed_writes => full_rules.has(:spill)
-      and (full_rules.has(:refuse) or step.call is :stat(_) | :cat(_) | :read)
-    :space => designs_differ and answers.has(:refused(:no_space))
+    :full_writes =>
+      is_full_cause and step.call is :append(_, _) | :write(_) and full_rules.has(:short)
+    :failed_writes =>
+      is_full_cause and full_rules.has(:spill) and (full_rules.has(:refuse) or looks_at_file)
+    :space => designs_differ
+      and not (is_unlink_cause or is_full_cause)
+      and (answers.has(:refused(:no_space))
+        or (step.call is :append(_, _) | :write(_) and lacks_space)
+        or (looks_at_file and full_rules.has(:spill)))
   }
 }
 
@@ -102,6 +126,6 @@ test "a topic only gets disagreements that have its cause" (
 
     example =
       Example.by_running(blank, changes + [call]) else panic("the volumes differ from the models")
-    expect has_cause(Topic.of(example, blank), step, next.0, next.1)
+    expect has_cause(Topic.of(example, blank), example, next.0, next.1)
   }
 }

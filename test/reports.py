@@ -1,5 +1,6 @@
 #!/usr/bin/env python3
 # Checks the built program's reports as a reader would, from their text alone.
+import itertools
 import os
 import re
 import subprocess
@@ -81,3 +82,15 @@ for left, right, blocks, records in COMPARISONS:
         assert search(volumes, depth)[1] == short_enough, (volumes, depth)
 
     assert search(volume_options(left, left, blocks, records), DEPTH)[1] == {}, left
+
+# No two sides that have the same full rule are said to differ on a question about writes.
+SETUPS = [
+    f"{design},rename={rename},unlink={unlink}"
+    for design in ["entries", "records"]
+    for rename in ["replace", "files", "refuse"]
+    for unlink in ["keep", "revoke", "refuse"]
+]
+
+for left, right, full in itertools.product(SETUPS, SETUPS, ["short", "spill", "refuse"]):
+    report = run(*volume_options(f"{left},full={full}", f"{right},full={full}", 2, 3), "search", "--names", 2)
+    assert not re.search(r"^\d+\. .* write ", report, re.MULTILINE), report
