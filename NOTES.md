@@ -21,6 +21,7 @@
 10. No search goes through more than `--max-states` states. Whatever depth I ask for, it takes about
     the memory of a search of that many states without a limit, or less.
 11. A limit that cuts nothing short changes nothing in the report.
+12. If both sides have the same `full` rule, no example is listed under either question about writes.
 
 ## Other rules
 - A report covers only the sizes that it states.
@@ -37,12 +38,14 @@
   typed. Its pairs are ordered by design, then rename, unlink and full, and of equally short examples
   it takes the earliest pair's. In a section, shorter examples come first, then headings in ASCII order.
 - A survey of a single setup prints its header alone, with depth 0 over 0 pairs.
-- The report is the same on every run and on any number of cores. Within a topic, shorter examples
-  come first.
-- An example in which a side runs out of room is listed under the `unlink` or else the `full`
-  option's question, if giving both sides the same rule would make them agree. Sides of one design
-  are never said to differ on a file's size, or on which calls need space. An example that has two
-  causes is only listed under one.
+- The report is the same on every run and on any number of cores. Within a question, examples are
+  in the order in which they were found, so shorter ones come first.
+- An example that comes from running out of room, even in an earlier write, is listed under just one
+  question, by the first of these that fits:
+  - open files, if giving both sides one side's `unlink` rule makes them agree on all its calls
+  - one of the two about writes, if doing so with `full` makes them agree, or they have one design
+  - a file's size, if its last call fails or writes less because of the largest size
+  - space.
 - A call that fails changes nothing, except for a write under `full=spill`.
 - Under `full=short`, a write of which no byte fits fails. A write of 0 bytes never runs out of space.
 - A write that fails at the largest file size says `too_large`, even if the volume is full

@@ -12,7 +12,7 @@ pub table Topic | question: Str {
   file_size     | "How large can a file be?"
   full_writes   | "How much of a write goes in when it doesn't all fit, and what is the caller told?"
   failed_writes | "What does a failed write leave behind?"
-  space         | "Which other calls can run out of space?"
+  space         | "What takes up space, and which calls can run out of it?"
 }
 
 // `blank` is the pair that the example was run on.
@@ -25,11 +25,8 @@ pub fn Topic.of(example: Example, blank: Pair) -> Topic {
   if has_refusal(disagreement, [:exists]) { return :replacing }
   if has_refusal(disagreement, [:busy, :stale, :not_empty]) { return :open_files }
 
-  // Files can only come to differ unnoticed if both sides failed a write.
-  if disagreement.left == :told { return :failed_writes }
-
-  // In all the rest, a side ran out of room. The answers don't say whether that's down to an option
-  // or to the designs.
+  // In all the rest, a side ran out of room, if only in an earlier write that both sides failed.
+  // The answers don't say whether that's down to an option or to the designs.
   calls = example.steps.map(step => step.call)
   if is_settled_by(blank, calls, (own, agreed) => Rules { ..own, unlink: agreed.unlink }) {
     return :open_files
@@ -39,6 +36,9 @@ pub fn Topic.of(example: Example, blank: Pair) -> Topic {
   (left, right) = (blank.left.setup(), blank.right.setup())
   if left.design == right.design
       or is_settled_by(blank, calls, (own, agreed) => Rules { ..own, full: agreed.full }) {
+    // Files can only come to differ unnoticed if both sides failed a write.
+    if disagreement.left == :told { return :failed_writes }
+
     // `spill` and `refuse` give a write the same answer, and only differ in what it leaves.
     return if left.rules.full == :short or right.rules.full == :short {
       :full_writes
@@ -48,9 +48,8 @@ pub fn Topic.of(example: Example, blank: Pair) -> Topic {
   }
 
   if has_refusal(disagreement, [:too_large]) { return :file_size }
-  if disagreement.situation.verb != :write { return :space }
   last = example.steps[example.steps.size - 1]
-  if is_cut_at_largest_file(last, blank.after(calls)) { :file_size } else { :full_writes }
+  if is_cut_at_largest_file(last, blank.after(calls)) { :file_size } else { :space }
 }
 
 // Returns whether the sides would answer all the calls alike if one adopted a rule of the other's.

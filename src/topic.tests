@@ -29,7 +29,7 @@ test "each topic's question fits its examples" {
     "create a; append a 40; cat a",
   ) == "What does a failed write leave behind?"
   expect question_for("entries", "records", 2, "create a; truncate a 33")
-    == "Which other calls can run out of space?"
+    == "What takes up space, and which calls can run out of it?"
 }
 
 test "a write that's cut short on a half-empty volume is about a file's size" {
@@ -53,9 +53,10 @@ test "space that only one side lost to a failed write is about that write" {
     == Topic.failed_writes.question
 }
 
-test "a write can fail under full=short while it spills on the other side" {
+// Only `records` has room, since it left a hole, so they'd disagree under either side's full rule.
+test "a write that fails on one side and spills on the other can be about space" {
   script = "create a; truncate a 32; append a 40; cat a"
-  expect question_for("entries", "records,full=spill", 2, script) == Topic.failed_writes.question
+  expect question_for("entries", "records,full=spill", 2, script) == Topic.space.question
 }
 
 // Returns whether blank models agree on all the calls, once both have one side's rule for a choice.
