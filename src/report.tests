@@ -1,4 +1,5 @@
 import ./call { Call }
+import ./draft { Draft }
 import ./pair { Pair }
 import ./scripts { calls_in, draft_of }
 
@@ -118,5 +119,39 @@ test "a survey's Depth line says what any of its searches tried, whatever the li
     })
 
     expect survey_depth_line(survey).ends_with(true_ending(searches, survey.depth()))
+  }
+}
+
+// Returns the setups that a reader of a section would think can show a disagreement.
+fn blamed_setups(text: Str, disagreement: Disagreement) -> Draft {
+  example = text.split_text("\n\n").first_where(each => each.contains(" {heading(disagreement)}\n"))
+    else panic("an example wasn't printed")
+  lines = example.lines().filter_map(line => line.strip_prefix("    Seen only with: "))
+  draft_of(lines.join(" "))
+}
+
+test "no limit makes a survey leave out a rule that shows a disagreement as soon" {
+  set_time_limit(120s)
+  draft = draft_of(each("rename=replace full=short,refuse", "rename=files unlink=keep,revoke"))
+  size = each(1, 2, 4)
+  capacity = Capacity { blocks: size, records: size }
+  alphabet = calls_over(1, Verb.all)
+  pairs = draft.questions().flat_map(question => draft.pairs(question))
+  unlimited = Map.of(pairs, pair => {
+    (pair, Search.run(Pair.blank(pair.left, pair.right, capacity), alphabet, 6, _ => {}).examples())
+  })
+
+  for max_states in 1..=40 {
+    survey = Survey.run(draft, capacity, alphabet, 6, max_states)
+    for section in survey.sections {
+      text = section_lines(1, section, survey)
+      for pair in draft.pairs(section.question) {
+        for example in unlimited.get(pair) else panic("every pair was searched") {
+          listed = section.findings.get(example.disagreement) else continue
+          if example.steps.size > listed.example.steps.size { continue }
+          expect blamed_setups(text, example.disagreement).allows_setup(pair.left)
+        }
+      }
+    }
   }
 }
