@@ -1,9 +1,7 @@
 # Notes
 
 ## Open questions
-- Should a survey that's cut short list examples that may not be the shortest? The ticket puts the
-  report together from the pairs' searches, but a pair that stopped at depth 4 may show in 5 calls
-  what another found in 6. Rule 9 forbids listing that one, so for now it's left out.
+None.
 
 ## Rules that must always hold
 1. If I run a reported sequence on blank volumes, I get the disagreement that was reported.
@@ -22,6 +20,8 @@
     the memory of a search of that many states without a limit, or less.
 11. A limit that cuts nothing short changes nothing in the report.
 12. If both sides have the same `full` rule, no example is listed under either question about writes.
+13. A `Seen only with` line never leaves out a rule with which one of its section's pairs shows that
+    disagreement in as few calls as the example, whatever the limit.
 
 ## Other rules
 - A report covers only the sizes that it states.

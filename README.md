@@ -64,8 +64,9 @@ shortest example of each disagreement that any of its pairs shows. `Found` count
 disagreement that's in two sections counts twice. `Depth` is the greatest of any pair's search,
 unless `--max-states` cuts one short.
 
-`Seen only with` gives the rules that those pairs had, for each other choice that allows more. It
-holds only within the stated depth: a longer sequence may show the disagreement with other rules too.
+`Seen only with` gives the rules that those pairs had, for each other choice that allows more. No
+other rule shows the disagreement in as few calls as the example, or within the stated depth, but a
+longer sequence may show it with other rules too.
 
 ## The file systems
 
@@ -152,7 +153,11 @@ than `Depth`, and are still shortest ones, but other disagreements of that lengt
 
 In a survey, each pair's search has N states of its own, so they can stop at different depths. If any
 is cut short, the report has the Limit line, and `Depth` is the least of those that were. A section
-lists a longer example only if all its pairs went far enough to rule out a shorter one.
+lists a longer example only if all its pairs went far enough to rule out a shorter one. If one of them
+was cut short before it had tried every sequence as long as the example, then any `Seen only with`
+line gives way to this one:
+
+    Cut short before it could tell which rules this needs.
 
 The Depth line says `Only some longer sequences were tried.` if any search behind the report tried a
 sequence that's longer than `Depth`, whether or not that showed anything. If none did, as when a

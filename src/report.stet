@@ -4,12 +4,12 @@ import ./call { ByteCount, Name, Verb }
 import ./choice { Choice, Selection }
 import ./disagreement { Disagreement, Example, Outcome }
 import ./disk { block_size }
-import ./draft { SetupPair }
+import ./draft { Draft, SetupPair }
 import ./file_system { Capacity }
 import ./options { Setup }
 import ./pair { Pair, Step }
 import ./search { Search }
-import ./survey { Section, Survey }
+import ./survey { Finding, Section, Survey }
 import ./topic { Topic }
 
 const call_width = 18
@@ -122,12 +122,21 @@ fn section_lines(number: Int, section: Section, survey: Survey) -> Text {
 
   for index, finding in findings {
     text.add(example_lines(number, index + 1, finding.example))
-    only_with = finding.seen_only_with(question, survey.draft)
-    if not only_with.is_empty() { text.add("    Seen only with: {spaced(only_with)}\n") }
+    text.add(rules_line(finding, section, survey.draft))
     text.add("    Replay: {replay_command(finding.pair, survey.capacity, finding.example)}\n")
   }
 
   text
+}
+
+fn rules_line(finding: Finding, section: Section, draft: Draft) -> Text {
+  only_with = finding.seen_only_with(section.question, draft)
+  if only_with.is_empty() { return "" }
+  if section.can_tell_rules(finding) {
+    "    Seen only with: {spaced(only_with)}\n"
+  } else {
+    "    Cut short before it could tell which rules this needs.\n"
+  }
 }
 
 fn replay_command(pair: SetupPair, capacity: Capacity, example: Example) -> Text {

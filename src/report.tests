@@ -1,5 +1,4 @@
 import ./call { Call }
-import ./draft { Draft }
 import ./pair { Pair }
 import ./scripts { calls_in, draft_of }
 

@@ -300,6 +300,13 @@ spec fn is_merge(
     })
 }
 
+// Returns whether every pair has tried every sequence that's as long as the finding's example. If
+// not, a pair that would have shown its disagreement may have been cut short first.
+pub fn Section.can_tell_rules(self, finding: Finding) -> Bool {
+  depth = @cut_depth else return true
+  finding.example.steps.size <= depth
+}
+
 // Returns the rules that a finding was seen with, for each other choice that allows more.
 pub fn Finding.seen_only_with(self, question: Question, draft: Draft) -> List<Selection> {
   Choice.all.filter(choice => choice != question.left.choice()).filter_map(choice => {

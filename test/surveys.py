@@ -82,7 +82,9 @@ def section_examples(allowed, choice, searches, free):
                 only[other] = with_rules
 
         text = f"{heading}\n{steps}"
-        if only:
+        if only and any(depth_of(report) < steps.count("\n") for report in stopped):
+            text += "    Cut short before it could tell which rules this needs.\n"
+        elif only:
             text += f"    Seen only with: {' '.join(selections(only))}\n"
         calls = [f"'{line.strip().split('  ')[0]}'" for line in steps.splitlines()]
         text += f"    Replay: fsdiff replay {sides(left, right)} {free} {' '.join(calls)}\n"
@@ -126,7 +128,7 @@ for narrowed, blocks, records, options in DEFAULT if "--default" in sys.argv els
     survey = run("survey", *allow, *free.split(), *options.split())
     assert survey == expected_survey({**EVERYTHING, **narrowed}, free, options), survey
 
-    replays = re.findall(r"((?:^      .*\n)+)(?:    Seen.*\n)?    Replay: fsdiff (.*)", survey, re.MULTILINE)
+    replays = re.findall(r"((?:^      .*\n)+)(?:    (?:Seen|Cut).*\n)?    Replay: fsdiff (.*)", survey, re.MULTILINE)
     assert replays and f"\nFound:  {len(replays)} distinct" in survey, survey
     for steps, command in replays:
         assert run(*shlex.split(command)).splitlines() == [line[6:] for line in steps.splitlines()], command
