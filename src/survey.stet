@@ -77,13 +77,16 @@ spec fn Section.longest(self) -> Int {
   if @cut_depth is some(cut) { cut + 1 } else { @depth }
 }
 
-// Whatever a sequence shows on these volumes, the section has an example of it that's no longer. If
-// a search was cut short, that only goes for sequences within its depth.
+// Whatever a sequence shows on these volumes, the section has an example of it that's no longer,
+// and has seen it with their rules. If a search was cut short, that only goes for sequences within
+// its depth.
 spec fn Section.covers(self, blank: Pair, alphabet: [Call], depth: Int) -> Bool {
   every calls: List<Call> {
     if can_be_found(blank, alphabet, calls)
         and (calls.size <= (@cut_depth else depth) or @is_exhausted) {
-      shown(blank, calls) is some(disagreement) and has_within(@findings, disagreement, calls.size)
+      shown(blank, calls) is some(disagreement)
+        and has_within(@findings, disagreement, calls.size)
+        and is_seen_with(@findings, disagreement, blank.left.setup())
     }
   }
 }
@@ -106,6 +109,11 @@ spec fn has_within(findings: Findings, disagreement: Disagreement, length: Int) 
   findings.get(disagreement) is some(finding) and finding.example.steps.size <= length
 }
 
+spec fn is_seen_with(findings: Findings, disagreement: Disagreement, setup: Setup) -> Bool {
+  findings.get(disagreement) is some(finding)
+    and every choice in Choice.all { finding.seen_with.has(choice.rule_in(setup)) }
+}
+
 // It only stopped short of this depth if there was nothing left to try, or a search was cut short.
 spec fn Section.reaches(self, depth: Int) -> Bool {
   if @cut_depth is some(cut) {
@@ -123,6 +131,57 @@ pub proof fn examples_are_shortest(survey: Survey, at: Size, pair: SetupPair, ca
   claim every disagreement, finding in survey.sections[at].findings {
     if shown(Pair.blank(pair.left, pair.right, survey.capacity), calls) == disagreement {
       finding.example.steps.size <= calls.size
+    }
+  }
+}
+
+// Where a section can tell an example's rules, it names those of each pair that shows the
+// disagreement in as few calls.
+pub proof fn no_rule_is_left_out(survey: Survey, at: Size, pair: SetupPair, calls: List<Call>) {
+  require calls.size <= 1 << 48, at < survey.sections.size
+  require survey.draft.has_pair(survey.sections[at].question, pair)
+  require can_be_found(Pair.blank(pair.left, pair.right, survey.capacity), survey.alphabet, calls)
+  claim every disagreement, finding in survey.sections[at].findings {
+    if shown(Pair.blank(pair.left, pair.right, survey.capacity), calls) == disagreement
+        and calls.size <= finding.example.steps.size
+        and survey.sections[at].can_tell_rules(finding) {
+      every named in finding.seen_only_with(survey.sections[at].question, survey.draft) {
+        named.rules.has(named.choice.rule_in(pair.left))
+      }
+    }
+  }
+
+  section = survey.sections[at]
+  prove every choice: Choice {
+    Choice.all.has(choice)
+      and choice.rule_in(pair.left).choice() == choice
+      and survey.draft.allows(choice.rule_in(pair.left))
+  }
+
+  prove every disagreement, _ in section.findings {
+    if shown(Pair.blank(pair.left, pair.right, survey.capacity), calls) == disagreement
+        and calls.size <= (section.cut_depth else survey.max_depth) {
+      is_seen_with(section.findings, disagreement, pair.left)
+    }
+  }
+
+  prove every _, finding in section.findings {
+    if section.can_tell_rules(finding) {
+      finding.example.steps.size <= (section.cut_depth else survey.max_depth)
+    }
+  }
+
+  prove every disagreement, finding in section.findings {
+    if is_seen_with(section.findings, disagreement, pair.left) {
+      every choice: Choice { finding.seen_with.has(choice.rule_in(pair.left)) }
+    }
+  }
+
+  prove every disagreement, finding in section.findings {
+    if is_seen_with(section.findings, disagreement, pair.left) {
+      every named in finding.seen_only_with(section.question, survey.draft) {
+        named.rules.has(named.choice.rule_in(pair.left))
+      }
     }
   }
 }
@@ -264,9 +323,11 @@ fn Section.run(
 // Of two equally short examples, the one that's recorded first stays.
 fn record(edit findings: Findings, pair: SetupPair, examples: [Example]) {
   claim is_merge(findings, old findings, pair, examples)
+  claim keeps_rules(findings, old findings, pair.left, examples)
 
   for at, example in examples {
     invariant is_merge(findings, old findings, pair, examples[..at])
+    invariant keeps_rules(findings, old findings, pair.left, examples[..at])
 
     edit finding = findings.get_or_insert(example.disagreement, Finding { example, pair })
     finding.seen_with.extend(Choice.all.map(choice => choice.rule_in(pair.left)))
@@ -300,6 +361,19 @@ spec fn is_merge(
     })
 }
 
+// Each finding keeps the rules that it was seen with, and the examples' are seen with the setup's.
+spec fn keeps_rules(
+  findings: Findings,
+  earlier: Findings,
+  setup: Setup,
+  examples: [Example],
+) -> Bool {
+  (every disagreement, was in earlier {
+    findings.get(disagreement) is some(finding)
+      and every rule in was.seen_with { finding.seen_with.has(rule) }
+  }) and every example in examples { is_seen_with(findings, example.disagreement, setup) }
+}
+
 // Returns whether every pair has tried every sequence that's as long as the finding's example. If
 // not, a pair that would have shown its disagreement may have been cut short first.
 pub fn Section.can_tell_rules(self, finding: Finding) -> Bool {
@@ -309,6 +383,12 @@ pub fn Section.can_tell_rules(self, finding: Finding) -> Bool {
 
 // Returns the rules that a finding was seen with, for each other choice that allows more.
 pub fn Finding.seen_only_with(self, question: Question, draft: Draft) -> List<Selection> {
+  claim every named in result {
+    every rule in @seen_with {
+      if rule.choice() == named.choice and draft.allows(rule) { named.rules.has(rule) }
+    }
+  }
+
   Choice.all.filter(choice => choice != question.left.choice()).filter_map(choice => {
     allowed = draft.allowed(choice).rules
     rules = allowed.filter(rule => @seen_with.has(rule))
