@@ -82,6 +82,8 @@ fn survey_depth_line(survey: Survey) -> Text {
 
   pairs = survey.pair_count().with_noun("pair", "pairs")
   beyond = beyond_depth(survey.is_exhausted(), survey.has_tried_longer())
+
+  // The last few letters are enough to tell that sentence from the others.
   prove beyond.ends_with("re.") == survey.is_exhausted()
   "Depth:  {survey.depth()}, over {pairs}. {beyond}\n"
 }
