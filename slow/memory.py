@@ -8,8 +8,20 @@ import sys
 
 LARGEST_WORLD = "--names 4 --blocks 10 --records 7 --depth 20"
 
-# Each command, and its limits.
+
+def doublings(first, last):
+    return [2**power for power in range(first, last + 1)]
+
+
+# Each command, and its limits. A state is largest with `records` on both sides. A limit that's a
+# power of two is the worst, since the table of states doubles for its last one. A survey takes more
+# as it has more pairs, but all of them would take hours at the larger limits.
 RUNS = [
+    ("search --left records", doublings(0, 23)),
+    ("search --left records --without append --without rename --without unlink", doublings(12, 20)),
+    ("search --right entries", doublings(12, 20)),
+    ("survey", doublings(12, 16)),
+    ("survey --allow design=records --allow rename=replace --allow full=short", doublings(17, 22)),
     ("search --left records,unlink=revoke", [100_000, 6_500_000]),
     ("search", [1_050_000]),
     ("survey", [100_000]),
