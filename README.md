@@ -111,8 +111,9 @@ one that these don't. `--without CALL` leaves out a kind of call.
 
 Each state is renumbered into a canonical form, and each different block is stored once for all
 states. A volume has only so many states, so a deep search can run out of them, and then says that
-longer sequences show nothing more. All states stay in memory, at 100 to 150 bytes each, so raise
-the depth a step at a time, or set a limit, as below. These times are for four cores.
+longer sequences show nothing more. All states stay in memory, at up to about 190 bytes each, and a
+search was measured to need up to 45 MB besides. So raise the depth a step at a time, or set a limit,
+as below. These times are for four cores.
 
 | Options for `search` | States | Time | Memory |
 |-|-:|-:|-:|
@@ -120,8 +121,8 @@ the depth a step at a time, or set a limit, as below. These times are for four c
 | `--blocks 6 --records 5 --depth 20`, to the end | 6,296,325 | 36 s | 0.7 GB |
 | `--names 4 --blocks 10 --records 7 --depth 9` | 8,088,044 | 63 s | 1.1 GB |
 
-A survey runs one search at a time. So it takes as long as all of them together, but only needs the
-memory of its largest and some to spare, however many pairs it has.
+A survey runs one search at a time. So it takes as long as all of them together, but only has one's
+states in memory. It still needs more than its largest search would alone, as measured below.
 
 | Options for `survey` | Pairs | Time | Memory |
 |-|-:|-:|-:|
@@ -131,14 +132,27 @@ memory of its largest and some to spare, however many pairs it has.
 ## Setting a limit on states
 
 `--max-states N` stops a search once it has gone through N states, counted as its Depth line counts
-them. Whatever depth you ask for, it takes about the memory of any other search of N states: allow
-25 MB, and 150 bytes for each state.
+them. Whatever depth you ask for, it takes about the memory of any other search of N states.
 
-| Options for `search --names 4 --blocks 10 --records 7 --depth 20` | Depth | Time | Memory |
+- For `search`, allow 60 MB, and 230 bytes for each state. For 1 GB, choose `--max-states 4000000`.
+- For `survey`, allow 100 MB, and 300 bytes for each state. For 1 GB, choose `--max-states 3000000`.
+
+These allowances are measured, and not proved. They're for peak resident memory, on Linux with four
+cores, and a MB is 1,000,000 bytes. Each is at least 20% above the most that any run took. The worst
+sides are both `records`, and the worst limits are at or just above a power of two, where the table
+of states doubles. A cap on address space, such as `ulimit -v` or `-d`, has to be higher.
+
+| With `--names 4 --blocks 10 --records 7 --depth 20` | Allowance | Used | Time |
 |-|-:|-:|-:|
-| `--max-states 100000` | 6 | 0.8 s | 40 MB |
-| `--max-states 1000000` | 7 | 9 s | 172 MB |
-| `--max-states 5000000` | 8 | 42 s | 0.8 GB |
+| `search --max-states 1000000` | 290 MB | 172 MB | 9 s |
+| `search --left records --max-states 132000` | 90 MB | 63 MB | 1 s |
+| `search --left records --max-states 525000` | 181 MB | 141 MB | 5 s |
+| `search --left records --max-states 4200000` | 1,026 MB | 825 MB | 41 s |
+| `survey --max-states 100000` | 130 MB | 81 MB | 3 min |
+| `survey --max-states 525000` | 258 MB | 208 MB | 17 min |
+
+Surveys with larger limits, up to 4,194,304, were only measured on drafts that have fewer pairs.
+`slow/memory.py` measures both allowances again, in about 20 minutes.
 
 A search that would have gone through more states is cut short, and its report says so. Otherwise
 the limit changes nothing.
@@ -176,6 +190,9 @@ and in src/survey.stet, and src/sequence.stet defines their terms.
 - If a report's Depth line says that longer ones show nothing more, they don't, at any length.
 - In a survey, those three hold for each section, over all the pairs of allowed setups that differ
   only in its rules.
+- If none of a section's pairs was cut short before an example's length, the rules that the survey
+  gathers for its `Seen only with` line include those of each pair that shows the disagreement in as
+  few calls. Printing that line, or the one that replaces it, is only tested.
 - If any two allowed setups disagree within a survey's depth, however many choices they differ in,
   it finds an example that's no longer. That example may be of another disagreement.
 
@@ -223,8 +240,9 @@ memory.
   more states, and otherwise changes nothing in the report.
 - That a survey has the Limit line just if a pair's search is cut short, and then states as great a
   depth as its searches allow.
-- That an example is listed under a question that could have caused it. The test doesn't always
-  require the two sides to differ on that question.
+- That the Depth line says that some longer sequences were tried just if they were.
+- That an example is listed under a question that could have caused it, and under one about writes
+  only if the sides differ in their `full` rule.
 - Which rules `--allow` allows, and a survey's order, ties, counts, `Seen only with` lines and
   `Replay` commands. A script puts whole surveys together from what `search` prints, compares them
   with what `survey` prints, and runs each command. `slow/survey.sh` does so for the default survey.

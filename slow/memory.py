@@ -29,8 +29,9 @@ RUNS = [
 
 
 def allowed_bytes(command, limit):
+    sentence = rf"For `{command.split()[0]}`, allow (\d+) MB, and (\d+) bytes for each state"
     with open("README.md") as readme:
-        megabytes, each = re.search(r"allow\s+(\d+) MB, and (\d+) bytes", readme.read()).groups()
+        megabytes, each = re.search(sentence, readme.read()).groups()
     return int(megabytes) * 1_000_000 + int(each) * limit
 
 
