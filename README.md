@@ -190,9 +190,9 @@ and in src/survey.stet, and src/sequence.stet defines their terms.
 - If a report's Depth line says that longer ones show nothing more, they don't, at any length.
 - In a survey, those three hold for each section, over all the pairs of allowed setups that differ
   only in its rules.
-- If none of a section's pairs was cut short before an example's length, the rules that the survey
-  gathers for its `Seen only with` line include those of each pair that shows the disagreement in as
-  few calls. Printing that line, or the one that replaces it, is only tested.
+- The rules that a survey gathers for a `Seen only with` line include those of each of the section's
+  pairs that shows the disagreement in as few calls, unless one was cut short before it had tried
+  every sequence that long. Printing that line, or the one that then replaces it, is only tested.
 - If any two allowed setups disagree within a survey's depth, however many choices they differ in,
   it finds an example that's no longer. That example may be of another disagreement.
 
