@@ -150,6 +150,7 @@ of states doubles. A cap on address space, such as `ulimit -v` or `-d`, has to b
 | `search --left records --max-states 4200000` | 1,026 MB | 825 MB | 41 s |
 | `survey --max-states 100000` | 130 MB | 81 MB | 3 min |
 | `survey --max-states 525000` | 258 MB | 208 MB | 17 min |
+| `survey --allow rename=replace --max-states 3000000`, 45 pairs | 1,000 MB | 573 MB | 25 min |
 
 Surveys with larger limits, up to 4,194,304, were only measured on drafts that have fewer pairs.
 `slow/memory.py` measures both allowances again, in about 20 minutes.
