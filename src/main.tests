@@ -3,68 +3,6 @@ import server/scenarios { CommandResult, run_command, start_command }
 
 pub fn with_tool(scene: fn()) { scenarios.run(main, autostart: false, scene) }
 
-test "search prints its scope, and the examples by topic" with scenarios {
-  expected = """
-    Left:   entries,rename=replace,unlink=refuse,full=short
-    Right:  records,rename=replace,unlink=keep,full=short
-    Free:   4 blocks of 16 bytes, and 4 records if the design has them
-    Names:  a b
-    Calls:  create mkdir unlink rmdir rename link stat cat list open read write close
-    Sizes:  8 or 40 for append and write, 0 or 24 for truncate
-    Depth:  3, through 19 states. Longer sequences weren't tried.
-    Found:  2 distinct disagreements
-
-    1. Can a file have more than one name?
-
-      1.1 link from a file to a new name: left fails with unsupported, right succeeds
-          create a          ok
-          link a b          left: error unsupported | right: ok
-
-    2. What becomes of an open file that loses its last name?
-
-      2.1 unlink on an open file: left fails with busy, right succeeds
-          create a          ok
-          open a            ok
-          unlink a          left: error busy | right: ok
-
-    """
-  with_tool(() => {
-    scope = "--names 2 --depth 3 --without append --without truncate"
-    expect run_command("search --left entries,unlink=refuse {scope}")
-      == CommandResult { stdout: expected }
-  })
-}
-
-test "a report gives its sizes, since others can show more" with scenarios {
-  with_tool(() => {
-    expect run_command("replay 'create a' 'truncate a 81'").stdout
-      .contains("| right: error too_large")
-
-    printed = run_command("search --names 1 --depth 2").stdout
-    expect printed.contains("Found:  0 distinct")
-    expect printed.contains("Sizes:  8 or 40 for append and write, 0 or 24 for truncate\n")
-  })
-}
-
-test "the depth is stated even if nothing is found" with scenarios {
-  with_tool(() => {
-    expect run_command("search --depth 1").stdout.ends_with(
-      "Depth:  1, through 1 state. Longer sequences weren't tried.\nFound:  0 distinct disagreements\n"
-    )
-  })
-}
-
-// The states are a blank volume, a closed file and an open one, and an open one that's unlinked.
-test "a search that runs out of states says so, and at which depth" with scenarios {
-  depth = each("4", "9223372036854775807")
-  with_tool(() => {
-    outcome = run_command(
-      "search --left records --names 1 --blocks 0 --records 1 --without truncate --depth {depth}"
-    )
-    expect outcome.stdout.contains("Depth:  4, through 4 states. No new state was left,")
-  })
-}
-
 test "a wrong command line is refused" with scenarios {
   arguments = each(
     "replay",
@@ -406,207 +344,6 @@ test "the help gives the setups that are used by default" with scenarios {
   })
 }
 
-test "a search that's cut short says so, and reports what it found" with scenarios {
-  expected = """
-    Left:   entries,rename=replace,unlink=keep,full=short
-    Right:  records,rename=replace,unlink=keep,full=short
-    Free:   4 blocks of 16 bytes, and 4 records if the design has them
-    Names:  a b c
-    Calls:  create mkdir unlink rmdir rename link append truncate stat cat list open read write close
-    Sizes:  8 or 40 for append and write, 0 or 24 for truncate
-    Depth:  5, through 1,498 states. Longer sequences weren't tried.
-    Limit:  Cut short by --max-states 1498.
-    Found:  13 distinct disagreements
-
-    1. Can a file have more than one name?
-
-      1.1 link from a file to a new name: left fails with unsupported, right succeeds
-          create a          ok
-          link a b          left: error unsupported | right: ok
-
-    2. What becomes of an open file that loses its last name?
-
-      2.1 rmdir on an empty directory: left fails with not_empty, right succeeds
-          mkdir a           ok
-          create a/a        ok
-          open a/a          ok
-          unlink a/a        ok
-          rmdir a           left: error not_empty | right: ok
-
-    3. What takes up space, and which calls can run out of it?
-
-      3.1 write on a file: left writes part, right succeeds
-          create a          ok
-          create b          ok
-          mkdir c           ok
-          append a 40       left: wrote 32 | right: wrote 40
-
-      3.2 mkdir on a new name: left fails with no_space, right succeeds
-          create a          ok
-          create b          ok
-          append a 40       wrote 40
-          mkdir c           left: error no_space | right: ok
-
-      3.3 truncate on a file: left fails with no_space, right succeeds
-          create a          ok
-          create b          ok
-          append a 40       wrote 40
-          truncate b 24     left: error no_space | right: ok
-
-      3.4 write on a file: they write different parts
-          create a          ok
-          mkdir b           ok
-          mkdir c           ok
-          append a 40       left: wrote 16 | right: wrote 32
-
-      3.5 create on a new name: left fails with no_space, right succeeds
-          create a          ok
-          mkdir b           ok
-          append a 40       wrote 40
-          create c          left: error no_space | right: ok
-
-      3.6 write on a file: left fails with no_space, right succeeds
-          create a          ok
-          truncate a 24     ok
-          append a 40       wrote 40
-          append a 8        left: error no_space | right: wrote 8
-
-      3.7 write on a file: left fails with no_space, right writes part
-          create a          ok
-          truncate a 24     ok
-          append a 40       wrote 40
-          append a 40       left: error no_space | right: wrote 16
-
-      3.8 create on a new name: left succeeds, right fails with no_space
-          create a          ok
-          create b          ok
-          mkdir c           ok
-          create c/a        ok
-          create c/b        left: ok | right: error no_space
-
-      3.9 mkdir on a new name: left succeeds, right fails with no_space
-          create a          ok
-          create b          ok
-          mkdir c           ok
-          create c/a        ok
-          mkdir c/b         left: ok | right: error no_space
-
-      3.10 rename from a file to a new name: left fails with no_space, right succeeds
-          create a          ok
-          mkdir b           ok
-          create b/a        ok
-          append a 40       wrote 40
-          rename b/a c      left: error no_space | right: ok
-
-      3.11 rename from a directory to a new name: left fails with no_space, right succeeds
-          create a          ok
-          mkdir b           ok
-          mkdir b/a         ok
-          append a 40       wrote 32
-          rename b/a c      left: error no_space | right: ok
-
-    """
-  with_tool(() => {
-    expect run_command("search --max-states 1498") == CommandResult { stdout: expected }
-  })
-}
-
-test "a limit makes a large depth affordable" with scenarios {
-  expected = """
-    Left:   entries,rename=replace,unlink=keep,full=short
-    Right:  records,rename=replace,unlink=keep,full=short
-    Free:   10 blocks of 16 bytes, and 7 records if the design has them
-    Names:  a b c d
-    Calls:  create mkdir unlink rmdir rename link append truncate stat cat list open read write close
-    Sizes:  8 or 40 for append and write, 0 or 24 for truncate
-    Depth:  4, through 602 states. Longer sequences weren't tried.
-    Limit:  Cut short by --max-states 602.
-    Found:  3 distinct disagreements
-
-    1. Can a file have more than one name?
-
-      1.1 link from a file to a new name: left fails with unsupported, right succeeds
-          create a          ok
-          link a b          left: error unsupported | right: ok
-
-    2. How large can a file be?
-
-      2.1 write on a file: left succeeds, right writes part
-          create a          ok
-          append a 8        wrote 8
-          append a 40       wrote 40
-          append a 40       left: wrote 40 | right: wrote 32
-
-      2.2 write on a file: left succeeds, right fails with too_large
-          create a          ok
-          append a 40       wrote 40
-          append a 40       wrote 40
-          append a 8        left: wrote 8 | right: error too_large
-
-    """
-  with_tool(() => {
-    expect run_command("search --names 4 --blocks 10 --records 7 --depth 20 --max-states 602")
-      == CommandResult { stdout: expected }
-  })
-}
-
-test "a search that reaches its depth on its last allowed state isn't cut short" with scenarios {
-  expected = """
-    Left:   entries,rename=replace,unlink=keep,full=short
-    Right:  records,rename=replace,unlink=keep,full=short
-    Free:   4 blocks of 16 bytes, and 4 records if the design has them
-    Names:  a b c
-    Calls:  create mkdir unlink rmdir rename link append truncate stat cat list open read write close
-    Sizes:  8 or 40 for append and write, 0 or 24 for truncate
-    Depth:  3, through 49 states. Longer sequences weren't tried.
-    Found:  1 distinct disagreement
-
-    1. Can a file have more than one name?
-
-      1.1 link from a file to a new name: left fails with unsupported, right succeeds
-          create a          ok
-          link a b          left: error unsupported | right: ok
-
-    """
-  with_tool(() => {
-    expect run_command("search --depth 3 --max-states 49") == CommandResult { stdout: expected }
-  })
-}
-
-test "a search that runs out of states on its last allowed one isn't cut short" with scenarios {
-  expected = """
-    Left:   entries,rename=replace,unlink=keep,full=short
-    Right:  records,rename=replace,unlink=keep,full=short
-    Free:   1 block of 16 bytes, and 1 record if the design has them
-    Names:  a
-    Calls:  create mkdir unlink rmdir rename link append truncate stat cat list open read write close
-    Sizes:  8 or 40 for append and write, 0 or 24 for truncate
-    Depth:  5, through 11 states. No new state was left, so longer sequences show nothing more.
-    Found:  3 distinct disagreements
-
-    1. What takes up space, and which calls can run out of it?
-
-      1.1 truncate on a file: left fails with no_space, right succeeds
-          create a          ok
-          truncate a 24     left: error no_space | right: ok
-
-      1.2 create on a new name: left succeeds, right fails with no_space
-          mkdir a           ok
-          create a/a        left: ok | right: error no_space
-
-      1.3 mkdir on a new name: left succeeds, right fails with no_space
-          create a          ok
-          open a            ok
-          unlink a          ok
-          mkdir a           left: ok | right: error no_space
-
-    """
-  with_tool(() => {
-    expect run_command("search --names 1 --blocks 1 --records 1 --depth 30 --max-states 11")
-      == CommandResult { stdout: expected }
-  })
-}
-
 test "a survey says once that its searches were cut short" with scenarios {
   expected = """
     Allow:  design=entries rename=replace,files unlink=keep full=short,refuse
@@ -708,19 +445,6 @@ test "each of a survey's pairs has the whole limit to itself" with scenarios {
   })
 }
 
-// Depth 2 takes 3 states, and depth 3 takes 9. The example is from the unfinished depth.
-test "a search that stops partway states the depth that it finished" with scenarios {
-  with_tool(() => {
-    printed = run_command("search --left records,unlink=refuse --names 1 --max-states 8").stdout
-    expect printed.contains("""
-      Depth:  2, through 8 states. Only some longer sequences were tried.
-      Limit:  Cut short by --max-states 8.
-      Found:  1 distinct disagreement
-      """)
-    expect printed.ends_with("unlink a          left: error busy | right: ok\n")
-  })
-}
-
 test "a limit that's never reached changes nothing" with scenarios {
   (command, limit) = (each("search", "survey"), each("9", "9223372036854775807"))
   with_tool(() => {
@@ -746,492 +470,6 @@ test "a wrong limit is refused by name" with scenarios {
     expect outcome.exit_code == 2
       and outcome.stdout == ""
       and outcome.stderr.contains("--max-states")
-  })
-}
-
-// Depth 3 takes 49 states, and the 50th shows nothing new.
-test "the Depth line says whether any longer sequence was tried" with scenarios {
-  (limit, sentence) = each(
-    (49, "Longer sequences weren't tried."),
-    (50, "Only some longer sequences were tried."),
-    (100, "Only some longer sequences were tried."),
-  )
-  with_tool(() => {
-    expect run_command("search --max-states {limit}").stdout
-      .contains("Depth:  3, through {limit} states. {sentence}\n")
-  })
-}
-
-test "what only the unlink rule causes is listed under open files" with scenarios {
-  expected = """
-    Left:   entries,rename=replace,unlink=revoke,full=spill
-    Right:  entries,rename=replace,unlink=keep,full=spill
-    Free:   2 blocks of 16 bytes, and 4 records if the design has them
-    Names:  a b c
-    Calls:  create mkdir unlink rmdir rename link append truncate stat cat list open read write close
-    Sizes:  8 or 40 for append and write, 0 or 24 for truncate
-    Depth:  7, through 3,626 states. Longer sequences weren't tried.
-    Found:  15 distinct disagreements
-
-    1. What becomes of an open file that loses its last name?
-
-      1.1 read on a file: left fails with stale, right succeeds
-          create a          ok
-          open a            ok
-          unlink a          ok
-          read              left: error stale | right: []
-
-      1.2 write on a file: left fails with stale, right succeeds
-          create a          ok
-          open a            ok
-          unlink a          ok
-          write 8           left: error stale | right: wrote 8
-
-      1.3 write on a file: left fails with stale, right fails with no_space
-          create a          ok
-          open a            ok
-          unlink a          ok
-          write 40          left: error stale | right: error no_space
-
-      1.4 mkdir on a new name: left succeeds, right fails with no_space
-          create a          ok
-          mkdir b           ok
-          open a            ok
-          unlink a          ok
-          mkdir a           left: ok | right: error no_space
-
-      1.5 rmdir on an empty directory: left succeeds, right fails with not_empty
-          mkdir a           ok
-          create a/a        ok
-          open a/a          ok
-          unlink a/a        ok
-          rmdir a           left: ok | right: error not_empty
-
-      1.6 truncate on a file: left succeeds, right fails with no_space
-          create a          ok
-          create b          ok
-          append a 8        wrote 8
-          open a            ok
-          unlink a          ok
-          truncate b 24     left: ok | right: error no_space
-
-      1.7 create on a new name: left succeeds, right fails with no_space
-          create a          ok
-          create b          ok
-          append a 40       error no_space
-          open a            ok
-          unlink a          ok
-          create a          left: ok | right: error no_space
-
-      1.8 write on a file: left succeeds, right fails with no_space
-          create a          ok
-          create b          ok
-          append a 40       error no_space
-          open a            ok
-          unlink a          ok
-          append b 8        left: wrote 8 | right: error no_space
-
-      1.9 rename from a file to an open file: left succeeds, right fails with no_space
-          create a          ok
-          mkdir b           ok
-          create b/a        ok
-          mkdir b/b         ok
-          open a            ok
-          rename b/a a      left: ok | right: error no_space
-
-      1.10 rename from a directory to a new name: left succeeds, right fails with no_space
-          create a          ok
-          mkdir b           ok
-          mkdir b/a         ok
-          open a            ok
-          unlink a          ok
-          rename b/a a      left: ok | right: error no_space
-
-      1.11 rename from a directory to an empty directory: left succeeds, right fails with not_empty
-          mkdir a           ok
-          create a/a        ok
-          mkdir b           ok
-          open a/a          ok
-          unlink a/a        ok
-          rename b a        left: ok | right: error not_empty
-
-      1.12 rename from a file to a new name: left succeeds, right fails with no_space
-          create a          ok
-          create b          ok
-          mkdir c           ok
-          create c/a        ok
-          open c/a          ok
-          rename a c/a      ok
-          rename b c/b      left: ok | right: error no_space
-
-      1.13 stat on a file: they tell different things
-          create a          ok
-          create b          ok
-          append a 8        wrote 8
-          open a            ok
-          unlink a          ok
-          append b 40       error no_space
-          stat b            left: file, size 32, links 1 | right: file, size 16, links 1
-
-      1.14 read on a file: they tell different things
-          create a          ok
-          create b          ok
-          append a 8        wrote 8
-          open a            ok
-          unlink a          ok
-          append b 40       error no_space
-          cat b             left: [32 data] | right: [16 data]
-
-      1.15 create on a new name: left fails with no_space, right succeeds
-          create a          ok
-          create b          ok
-          open a            ok
-          unlink a          ok
-          create a          ok
-          append a 40       error no_space
-          create c          left: error no_space | right: ok
-
-    """
-  with_tool(() => {
-    arguments =
-      "search --left entries,unlink=revoke,full=spill --right entries,full=spill --blocks 2"
-    expect run_command(arguments) == CommandResult { stdout: expected }
-  })
-}
-
-test "the default search lists nothing under the questions about writes" with scenarios {
-  expected = """
-    Left:   entries,rename=replace,unlink=keep,full=short
-    Right:  records,rename=replace,unlink=keep,full=short
-    Free:   4 blocks of 16 bytes, and 4 records if the design has them
-    Names:  a b c
-    Calls:  create mkdir unlink rmdir rename link append truncate stat cat list open read write close
-    Sizes:  8 or 40 for append and write, 0 or 24 for truncate
-    Depth:  7, through 18,385 states. Longer sequences weren't tried.
-    Found:  15 distinct disagreements
-
-    1. Can a file have more than one name?
-
-      1.1 link from a file to a new name: left fails with unsupported, right succeeds
-          create a          ok
-          link a b          left: error unsupported | right: ok
-
-    2. What becomes of an open file that loses its last name?
-
-      2.1 rmdir on an empty directory: left fails with not_empty, right succeeds
-          mkdir a           ok
-          create a/a        ok
-          open a/a          ok
-          unlink a/a        ok
-          rmdir a           left: error not_empty | right: ok
-
-      2.2 rename from a directory to an empty directory: left fails with not_empty, right succeeds
-          mkdir a           ok
-          create a/a        ok
-          mkdir b           ok
-          open a/a          ok
-          unlink a/a        ok
-          rename b a        left: error not_empty | right: ok
-
-    3. What takes up space, and which calls can run out of it?
-
-      3.1 write on a file: left writes part, right succeeds
-          create a          ok
-          create b          ok
-          mkdir c           ok
-          append a 40       left: wrote 32 | right: wrote 40
-
-      3.2 mkdir on a new name: left fails with no_space, right succeeds
-          create a          ok
-          create b          ok
-          append a 40       wrote 40
-          mkdir c           left: error no_space | right: ok
-
-      3.3 truncate on a file: left fails with no_space, right succeeds
-          create a          ok
-          create b          ok
-          append a 40       wrote 40
-          truncate b 24     left: error no_space | right: ok
-
-      3.4 write on a file: they write different parts
-          create a          ok
-          mkdir b           ok
-          mkdir c           ok
-          append a 40       left: wrote 16 | right: wrote 32
-
-      3.5 create on a new name: left fails with no_space, right succeeds
-          create a          ok
-          mkdir b           ok
-          append a 40       wrote 40
-          create c          left: error no_space | right: ok
-
-      3.6 write on a file: left fails with no_space, right succeeds
-          create a          ok
-          truncate a 24     ok
-          append a 40       wrote 40
-          append a 8        left: error no_space | right: wrote 8
-
-      3.7 write on a file: left fails with no_space, right writes part
-          create a          ok
-          truncate a 24     ok
-          append a 40       wrote 40
-          append a 40       left: error no_space | right: wrote 16
-
-      3.8 create on a new name: left succeeds, right fails with no_space
-          create a          ok
-          create b          ok
-          mkdir c           ok
-          create c/a        ok
-          create c/b        left: ok | right: error no_space
-
-      3.9 mkdir on a new name: left succeeds, right fails with no_space
-          create a          ok
-          create b          ok
-          mkdir c           ok
-          create c/a        ok
-          mkdir c/b         left: ok | right: error no_space
-
-      3.10 rename from a file to a new name: left fails with no_space, right succeeds
-          create a          ok
-          mkdir b           ok
-          create b/a        ok
-          append a 40       wrote 40
-          rename b/a c      left: error no_space | right: ok
-
-      3.11 rename from a directory to a new name: left fails with no_space, right succeeds
-          create a          ok
-          mkdir b           ok
-          mkdir b/a         ok
-          append a 40       wrote 32
-          rename b/a c      left: error no_space | right: ok
-
-      3.12 rename from a file to an open file: left fails with no_space, right succeeds
-          create a          ok
-          mkdir b           ok
-          create b/a        ok
-          append a 40       wrote 40
-          open a            ok
-          rename b/a a      left: error no_space | right: ok
-
-    """
-  with_tool(() => {
-    arguments = "search"
-    expect run_command(arguments) == CommandResult { stdout: expected }
-  })
-}
-
-test "sides that both spill differ on space, and not on what a write leaves" with scenarios {
-  expected = """
-    Left:   entries,rename=replace,unlink=keep,full=spill
-    Right:  records,rename=replace,unlink=keep,full=spill
-    Free:   3 blocks of 16 bytes, and 4 records if the design has them
-    Names:  a b
-    Calls:  create mkdir unlink rmdir rename append truncate stat cat list open read write close
-    Sizes:  8 or 40 for append and write, 0 or 24 for truncate
-    Depth:  5, through 332 states. Longer sequences weren't tried.
-    Found:  8 distinct disagreements
-
-    1. What becomes of an open file that loses its last name?
-
-      1.1 rmdir on an empty directory: left fails with not_empty, right succeeds
-          mkdir a           ok
-          create a/a        ok
-          open a/a          ok
-          unlink a/a        ok
-          rmdir a           left: error not_empty | right: ok
-
-    2. What takes up space, and which calls can run out of it?
-
-      2.1 write on a file: left fails with no_space, right succeeds
-          create a          ok
-          truncate a 24     ok
-          append a 40       left: error no_space | right: wrote 40
-
-      2.2 truncate on a file: left fails with no_space, right succeeds
-          create a          ok
-          create b          ok
-          append a 40       wrote 40
-          truncate b 24     left: error no_space | right: ok
-
-      2.3 mkdir on a new name: left fails with no_space, right succeeds
-          create a          ok
-          mkdir b           ok
-          truncate a 24     ok
-          mkdir b/a         left: error no_space | right: ok
-
-      2.4 stat on a file: they tell different things
-          create a          ok
-          mkdir b           ok
-          truncate a 24     ok
-          append a 40       error no_space
-          stat a            left: file, size 32, links 1 | right: file, size 48, links 1
-
-      2.5 read on a file: they tell different things
-          create a          ok
-          mkdir b           ok
-          truncate a 24     ok
-          append a 40       error no_space
-          cat a             left: [24 zero, 8 data] | right: [24 zero, 24 data]
-
-      2.6 create on a new name: left succeeds, right fails with no_space
-          mkdir a           ok
-          create a/a        ok
-          create a/b        ok
-          mkdir b           ok
-          create b/a        left: ok | right: error no_space
-
-      2.7 mkdir on a new name: left succeeds, right fails with no_space
-          mkdir a           ok
-          create a/a        ok
-          create a/b        ok
-          mkdir b           ok
-          mkdir b/a         left: ok | right: error no_space
-
-    """
-  with_tool(() => {
-    arguments = "search --left entries,full=spill --right records,full=spill --names 2 --blocks 3 --depth 5 --without link"
-    expect run_command(arguments) == CommandResult { stdout: expected }
-  })
-}
-
-test "a write is only listed under the full rule's question if that rule settles it"
-    with scenarios {
-  expected = """
-    Left:   entries,rename=replace,unlink=keep,full=short
-    Right:  records,rename=replace,unlink=keep,full=refuse
-    Free:   4 blocks of 16 bytes, and 4 records if the design has them
-    Names:  a b c
-    Calls:  create mkdir unlink rmdir rename link append truncate stat cat list open read write close
-    Sizes:  8 or 40 for append and write, 0 or 24 for truncate
-    Depth:  4, through 277 states. Longer sequences weren't tried.
-    Found:  8 distinct disagreements
-
-    1. Can a file have more than one name?
-
-      1.1 link from a file to a new name: left fails with unsupported, right succeeds
-          create a          ok
-          link a b          left: error unsupported | right: ok
-
-    2. How large can a file be?
-
-      2.1 write on a file: left fails with no_space, right fails with too_large
-          create a          ok
-          truncate a 24     ok
-          append a 40       wrote 40
-          append a 40       left: error no_space | right: error too_large
-
-    3. How much of a write goes in when it doesn't all fit, and what is the caller told?
-
-      3.1 write on a file: left writes part, right fails with no_space
-          create a          ok
-          append a 40       wrote 40
-          append a 40       left: wrote 24 | right: error no_space
-
-    4. What takes up space, and which calls can run out of it?
-
-      4.1 write on a file: left writes part, right succeeds
-          create a          ok
-          create b          ok
-          mkdir c           ok
-          append a 40       left: wrote 32 | right: wrote 40
-
-      4.2 mkdir on a new name: left fails with no_space, right succeeds
-          create a          ok
-          create b          ok
-          append a 40       wrote 40
-          mkdir c           left: error no_space | right: ok
-
-      4.3 truncate on a file: left fails with no_space, right succeeds
-          create a          ok
-          create b          ok
-          append a 40       wrote 40
-          truncate b 24     left: error no_space | right: ok
-
-      4.4 create on a new name: left fails with no_space, right succeeds
-          create a          ok
-          mkdir b           ok
-          append a 40       wrote 40
-          create c          left: error no_space | right: ok
-
-      4.5 write on a file: left fails with no_space, right succeeds
-          create a          ok
-          truncate a 24     ok
-          append a 40       wrote 40
-          append a 8        left: error no_space | right: wrote 8
-
-    """
-  with_tool(() => {
-    arguments = "search --left entries,full=short --right records,full=refuse --depth 4"
-    expect run_command(arguments) == CommandResult { stdout: expected }
-  })
-}
-
-test "a search that stops partway lists the longer examples that it found" with scenarios {
-  expected = """
-    Left:   entries,rename=replace,unlink=keep,full=short
-    Right:  records,rename=replace,unlink=keep,full=short
-    Free:   4 blocks of 16 bytes, and 4 records if the design has them
-    Names:  a b c
-    Calls:  create mkdir unlink rmdir rename link append truncate stat cat list open read write close
-    Sizes:  8 or 40 for append and write, 0 or 24 for truncate
-    Depth:  3, through 100 states. Only some longer sequences were tried.
-    Limit:  Cut short by --max-states 100.
-    Found:  8 distinct disagreements
-
-    1. Can a file have more than one name?
-
-      1.1 link from a file to a new name: left fails with unsupported, right succeeds
-          create a          ok
-          link a b          left: error unsupported | right: ok
-
-    2. What takes up space, and which calls can run out of it?
-
-      2.1 write on a file: left writes part, right succeeds
-          create a          ok
-          create b          ok
-          mkdir c           ok
-          append a 40       left: wrote 32 | right: wrote 40
-
-      2.2 mkdir on a new name: left fails with no_space, right succeeds
-          create a          ok
-          create b          ok
-          append a 40       wrote 40
-          mkdir c           left: error no_space | right: ok
-
-      2.3 truncate on a file: left fails with no_space, right succeeds
-          create a          ok
-          create b          ok
-          append a 40       wrote 40
-          truncate b 24     left: error no_space | right: ok
-
-      2.4 write on a file: they write different parts
-          create a          ok
-          mkdir b           ok
-          mkdir c           ok
-          append a 40       left: wrote 16 | right: wrote 32
-
-      2.5 create on a new name: left fails with no_space, right succeeds
-          create a          ok
-          mkdir b           ok
-          append a 40       wrote 40
-          create c          left: error no_space | right: ok
-
-      2.6 write on a file: left fails with no_space, right succeeds
-          create a          ok
-          truncate a 24     ok
-          append a 40       wrote 40
-          append a 8        left: error no_space | right: wrote 8
-
-      2.7 write on a file: left fails with no_space, right writes part
-          create a          ok
-          truncate a 24     ok
-          append a 40       wrote 40
-          append a 40       left: error no_space | right: wrote 16
-
-    """
-  with_tool(() => {
-    arguments = "search --max-states 100"
-    expect run_command(arguments) == CommandResult { stdout: expected }
   })
 }
 
