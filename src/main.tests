@@ -1,23 +1,45 @@
-// These tests run the real main on a simulated machine.
+// What all the commands share. Each command's own tests are in end_to_end/.
 import server/scenarios { CommandResult, run_command, start_command }
 
+// Lets the scene run the real main on a simulated machine.
 pub fn with_tool(scene: fn()) { scenarios.run(main, autostart: false, scene) }
 
-test "a wrong command line is refused" with scenarios {
-  arguments = each(
-    "replay",
-    "replay 'create e'",
-    "--left fat replay close",
-    "--blocks 11 replay close",
-    "--records 8 replay close",
-    "search --depth 0",
-    "search --names 0",
-    "search --names 5",
-    "search --without chmod",
+test "a wrong command line is refused, with the name of what's wrong" with scenarios {
+  (arguments, name) = each(
+    ("replay", "CALLS"),
+    ("replay 'create e'", "CALLS"),
+    ("--left fat replay close", "--left"),
+    ("--blocks 11 replay close", "--blocks"),
+    ("--records 8 replay close", "--records"),
+    ("replay --max-states 5 'create a'", "--max-states"),
+    ("search --depth 0", "--depth"),
+    ("search --names 0", "--names"),
+    ("search --names 5", "--names"),
+    ("search --without chmod", "--without"),
+    ("search --max-states 0", "--max-states"),
+    ("search --max-states -1", "--max-states"),
+    ("search --max-states 1.5", "--max-states"),
+    ("search --max-states 1,000", "--max-states"),
+    ("search --max-states 9223372036854775808", "--max-states"),
+    ("search --max-states", "--max-states"),
+    ("survey --allow unlink=keep,spill --depth 1", "--allow"),
+    ("survey --allow size=short --depth 1", "--allow"),
+    ("survey --allow full= --depth 1", "--allow"),
+    ("survey --allow full=short,short --depth 1", "--allow"),
+    ("survey --allow full=short --allow full=spill --depth 1", "--allow"),
+    ("survey --allow full=short --allow design=entries --allow full=short --depth 1", "--allow"),
+    ("survey --left entries --depth 1", "--left"),
+    ("survey --right records --depth 1", "--right"),
+    ("--left entries survey --depth 1", "--left"),
+    ("--right entries survey --depth 1", "--right"),
+    ("survey --names 5 --depth 1", "--names"),
+    ("survey --max-states 0", "--max-states"),
+    ("survey --max-states many", "--max-states"),
   )
   with_tool(() => {
     outcome = run_command(arguments)
-    expect outcome.exit_code == 2 and outcome.stdout == "" and outcome.stderr.starts_with("fsdiff")
+    expect outcome.exit_code == 2 and outcome.stdout == ""
+    expect outcome.stderr.starts_with("fsdiff") and outcome.stderr.contains(name)
   })
 }
 
@@ -42,36 +64,6 @@ test "a number is taken if it's in range, and is otherwise told that range" (num
   })
 }
 
-test "output that's lost is reported" with scenarios {
-  arguments =
-    each("replay close", "search --depth 1", "survey --depth 1", "--help", "search --help")
-  with_tool(() => {
-    process = start_command(arguments)
-    process.close_output()
-    expect process.wait_for_exit(1m) == 3
-  })
-}
-
-test "a survey's wrong option is refused by name" with scenarios {
-  (arguments, option) = each(
-    ("survey --allow unlink=keep,spill", "--allow"),
-    ("survey --allow size=short", "--allow"),
-    ("survey --allow full=", "--allow"),
-    ("survey --allow full=short,short", "--allow"),
-    ("survey --allow full=short --allow full=spill", "--allow"),
-    ("survey --allow full=short --allow design=entries --allow full=short", "--allow"),
-    ("survey --left entries", "--left"),
-    ("survey --right records", "--right"),
-    ("--left entries survey", "--left"),
-    ("--right entries survey", "--right"),
-    ("survey --names 5", "--names"),
-  )
-  with_tool(() => {
-    outcome = run_command("{arguments} --depth 1")
-    expect outcome.exit_code == 2 and outcome.stdout == "" and outcome.stderr.contains(option)
-  })
-}
-
 test "the help gives the setups that are used by default" with scenarios {
   with_tool(() => {
     help = run_command("--help").stdout
@@ -88,22 +80,12 @@ test "a limit that's never reached changes nothing" with scenarios {
   })
 }
 
-test "a wrong limit is refused by name" with scenarios {
-  arguments = each(
-    "search --max-states 0",
-    "search --max-states -1",
-    "search --max-states 1.5",
-    "search --max-states 1,000",
-    "search --max-states 9223372036854775808",
-    "search --max-states",
-    "survey --max-states 0",
-    "survey --max-states many",
-    "replay --max-states 5 'create a'",
-  )
+test "output that's lost is reported" with scenarios {
+  arguments =
+    each("replay close", "search --depth 1", "survey --depth 1", "--help", "search --help")
   with_tool(() => {
-    outcome = run_command(arguments)
-    expect outcome.exit_code == 2
-      and outcome.stdout == ""
-      and outcome.stderr.contains("--max-states")
+    process = start_command(arguments)
+    process.close_output()
+    expect process.wait_for_exit(1m) == 3
   })
 }
