@@ -12,6 +12,7 @@ test "a wrong command line is refused, with the name of what's wrong" with scena
     ("--blocks 11 replay close", "--blocks"),
     ("--records 8 replay close", "--records"),
     ("replay --max-states 5 'create a'", "--max-states"),
+    ("search --blocks 11", "--blocks"),
     ("search --depth 0", "--depth"),
     ("search --names 0", "--names"),
     ("search --names 5", "--names"),

@@ -67,6 +67,14 @@ test "a search that runs out of states says so, and at which depth" with scenari
   })
 }
 
+test "two sides that are alike are searched to the end, and nothing is found" with scenarios {
+  with_tool(() => {
+    scope = "--names 1 --blocks 0 --records 1 --without truncate --depth 30"
+    report = expect_report("search --left records {scope}", "search_no_blocks.txt")
+    expect report.ends_with("show nothing more.\nFound:  0 distinct disagreements\n")
+  })
+}
+
 // Which question an example is listed under
 
 test "the default search lists nothing under the questions about writes" with scenarios {
@@ -76,6 +84,23 @@ test "the default search lists nothing under the questions about writes" with sc
       "2. What becomes of an open file that loses its last name?",
       "3. What takes up space, and which calls can run out of it?",
     ]
+  })
+}
+
+test "what only the rename rule causes is listed under taken names" with scenarios {
+  with_tool(() => {
+    sides = "--left entries,rename=files --right entries"
+    report = expect_report("search {sides} --names 2 --depth 3", "search_files_or_replace.txt")
+    expect headings(report) == ["1. What does rename do when the new name is taken?"]
+  })
+}
+
+test "a rename that's refused for an open file's sake is listed under open files" with scenarios {
+  with_tool(() => {
+    sides = "--left records,unlink=refuse --right records,unlink=revoke"
+    report = expect_report("search {sides} --names 2 --depth 4", "search_refuse_or_revoke.txt")
+    expect headings(report) == ["1. What becomes of an open file that loses its last name?"]
+    expect example(report, "1.2").contains("rename b a        left: error busy | right: ok")
   })
 }
 
@@ -109,6 +134,15 @@ test "a write is only listed under the full rule's question if that rule settles
     // This write fits on the right, so they'd disagree under either rule.
     expect report.contains("\n4. What takes up space")
     expect example(report, "4.1").contains("left: wrote 32 | right: wrote 40")
+  })
+}
+
+test "spill and refuse differ only in what a failed write leaves" with scenarios {
+  with_tool(() => {
+    sides = "--left records,full=spill --right records,full=refuse"
+    scope = "--names 1 --blocks 2 --depth 4"
+    report = expect_report("search {sides} {scope}", "search_spill_or_refuse.txt")
+    expect headings(report) == ["1. What does a failed write leave behind?"]
   })
 }
 
