@@ -1,12 +1,9 @@
 import ./call { Call }
 import ./pair { Pair }
-import ./scripts { calls_in, draft_of }
+import ./scripts { draft_of, example_between }
 
-// Returns the heading for a script whose last call is the first on which the two setups differ.
 fn heading_for(left: Str, right: Str, script: Str) -> Text? {
-  capacity = Capacity { blocks: 2, records: 4 }
-  blank = Pair.blank(try Setup.read(left), try Setup.read(right), capacity)
-  heading((try Example.by_running(blank, calls_in(script))).disagreement)
+  heading((try example_between(left, right, script)).disagreement)
 }
 
 test "a heading says how each side took the call" {

@@ -1,7 +1,12 @@
+// Helpers that the tests share, for making calls, setups, drafts and examples.
 import random
 import ./call { Call, FilePath, Name }
 import ./choice { Selection }
+import ./disagreement { Example }
 import ./draft { Draft }
+import ./file_system { Capacity, DataBlocks }
+import ./options { Setup }
+import ./pair { Pair }
 
 // Reads calls that are separated by semicolons.
 pub fn calls_in(script: Str) -> List<Call> {
@@ -11,6 +16,16 @@ pub fn calls_in(script: Str) -> List<Call> {
 // Reads selections that are separated by spaces.
 pub fn draft_of(text: Str) -> Draft {
   Draft { selections: text.words().map(word => Selection.read(word) else panic("a bad selection")) }
+}
+
+pub fn setup_of(text: Str) -> Setup { Setup.read(text) else panic("a bad setup") }
+
+pub fn capacity_of(blocks: DataBlocks) -> Capacity { Capacity { blocks, records: 4 } }
+
+// Returns none unless the script's last call is the first on which the two setups differ.
+pub fn example_between(left: Str, right: Str, script: Str, blocks: DataBlocks = 2) -> Example? {
+  blank = Pair.blank(setup_of(left), setup_of(right), capacity_of(blocks))
+  Example.by_running(blank, calls_in(script))
 }
 
 // Returns a long history over a few names, so that its calls often meet each other's files.

@@ -4,7 +4,7 @@ import ./file_system { Capacity }
 import ./model { Model }
 import ./options { Setup }
 import ./pair { Step }
-import ./scripts { calls_in }
+import ./scripts { calls_in, setup_of }
 
 fn searched(blank: Pair, alphabet: [Call], depth: Int) -> Search {
   Search.run(blank, alphabet, depth, _ => {})
@@ -150,9 +150,8 @@ test "it finds the same states and disagreements as a search of the models" (
 
 test "a small world is searched to its end, as the models' is" {
   set_time_limit(120s)
-  left = Setup.read(each("entries", "entries,rename=files,unlink=revoke,full=spill", "records"))
-    else panic("a bad setup")
-  right = Setup.read(each("records", "records,full=refuse")) else panic("a bad setup")
+  left = setup_of(each("entries", "entries,rename=files,unlink=revoke,full=spill", "records"))
+  right = setup_of(each("records", "records,full=refuse"))
   capacity = Capacity { blocks: 2, records: 2 }
   alphabet = calls_over(2, Verb.all)
   expect searched(Pair.blank(left, right, capacity), alphabet, 99).is_exhausted()

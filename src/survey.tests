@@ -1,7 +1,7 @@
 import ./alphabet { calls_over }
 import ./call { Verb }
 import ./options { Setup }
-import ./scripts { draft_of }
+import ./scripts { draft_of, setup_of }
 
 type SmallDepth = Int where 1 <= it <= 5
 type SmallLimit = Int where 1 <= it <= 60
@@ -46,9 +46,8 @@ fn DrawnDraft.setups(self) -> List<List<Text>> {
   setups
 }
 
-fn setup_of(rules: [Text]) -> Setup {
-  Setup.read("{rules[0]},rename={rules[1]},unlink={rules[2]},full={rules[3]}")
-    else panic("a bad setup")
+fn setup_with(rules: [Text]) -> Setup {
+  setup_of("{rules[0]},rename={rules[1]},unlink={rules[2]},full={rules[3]}")
 }
 
 data Sighting { rules: List<Text>, pair: SetupPair, example: Example }
@@ -102,7 +101,7 @@ fn expect_as_searches(
         first_search = searches.size
         for left in drawn.setups().filter(setup => setup[choice] == earlier) {
           right = left[..choice] + [later] + left[choice + 1..]
-          pair = SetupPair { left: setup_of(left), right: setup_of(right) }
+          pair = SetupPair { left: setup_with(left), right: setup_with(right) }
           blank = Pair.blank(pair.left, pair.right, capacity)
           search = Search.run(blank, alphabet, depth, _ => {}, max_states)
           sightings += search.examples().map(example => Sighting { rules: left, pair, example })

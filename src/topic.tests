@@ -2,13 +2,12 @@ import ./choice { Choice }
 import ./file_system { Capacity }
 import ./model { Model }
 import ./options { Setup }
-import ./scripts { calls_in, random_calls }
+import ./scripts { capacity_of, example_between, random_calls, setup_of }
 
 // Returns the question that a script's disagreement is listed under.
 fn question_for(left: Str, right: Str, blocks: u8, script: Str) -> Str? {
-  capacity = Capacity { blocks, records: 4 }
-  blank = Pair.blank(try Setup.read(left), try Setup.read(right), capacity)
-  Topic.of(try Example.by_running(blank, calls_in(script)), blank).question
+  blank = Pair.blank(setup_of(left), setup_of(right), capacity_of(blocks))
+  Topic.of(try example_between(left, right, script, blocks), blank).question
 }
 
 test "each topic's question fits its examples" {

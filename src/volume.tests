@@ -3,7 +3,7 @@ import ./call { FilePath, Verb }
 import ./file_system { Refusal }
 import ./model { Model }
 import ./options { Design }
-import ./scripts { calls_in, random_calls }
+import ./scripts { calls_in, random_calls, setup_of }
 
 test "a volume answers as the model does" (setup: Setup, capacity: Capacity, seed: u64) {
   var volume = Volume.blank(setup, capacity), model = Model { setup, capacity }
@@ -109,7 +109,7 @@ test "in a small world, every layout answers as the model and its own canonical 
   set_time_limit(120s)
   options =
     each("", ",rename=files,unlink=revoke,full=spill", ",rename=refuse,unlink=refuse,full=refuse")
-  setup = Setup.read("{each(Design.all).name}{options}") else panic("a bad setup")
+  setup = setup_of("{each(Design.all).name}{options}")
   capacity = Capacity { blocks: 2, records: 2 }
   alphabet = calls_over(2, Verb.all)
   var layouts = Set.of([(Volume.blank(setup, capacity), Model { setup, capacity })]), tried = 0
