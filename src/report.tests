@@ -1,6 +1,7 @@
 import ./call { Call }
 import ./pair { Pair }
 import ./scripts { draft_of, example_between }
+import ./search { searched }
 
 fn heading_for(left: Str, right: Str, script: Str) -> Text? {
   heading((try example_between(left, right, script)).disagreement)
@@ -71,11 +72,12 @@ test "a call was tried just if the report reads as if it was" (scope: Scope, oth
   expect seems_tried(text, other) == tried.has(other)
 }
 
-type SmallDepth = Int where 1 <= it <= 7
+// A single search of one name is cheap at any depth up to the default.
+type SearchDepth = Int where 1 <= it <= 7
 
 // A search has tried a longer sequence just if it went through more states than this depth takes.
 fn went_past(search: Search, depth: Int) -> Bool {
-  search.expanded > Search.run(search.blank, search.alphabet, depth, _ => {}).expanded
+  search.expanded > searched(search.blank, search.alphabet, depth).expanded
 }
 
 fn true_ending(searches: [Search], depth: Int) -> Str {
@@ -92,11 +94,11 @@ test "a search's Depth line says what was tried, whatever the limit" (
   left: Setup,
   right: Setup,
   capacity: Capacity,
-  depth: SmallDepth,
+  depth: SearchDepth,
 ) {
   blank = Pair.blank(left, right, capacity)
   for max_states in 1..=40 {
-    search = Search.run(blank, calls_over(1, Verb.all), depth, _ => {}, max_states)
+    search = searched(blank, calls_over(1, Verb.all), depth, max_states)
     expect depth_line(search).ends_with(true_ending([search], search.depth))
   }
 }
@@ -111,7 +113,7 @@ test "a survey's Depth line says what any of its searches tried, whatever the li
   for max_states in 1..=40 {
     survey = Survey.run(draft, capacity, alphabet, 5, max_states)
     searches = draft.questions().flat_map(question => draft.pairs(question)).map(pair => {
-      Search.run(Pair.blank(pair.left, pair.right, capacity), alphabet, 5, _ => {}, max_states)
+      searched(Pair.blank(pair.left, pair.right, capacity), alphabet, 5, max_states)
     })
 
     expect survey_depth_line(survey).ends_with(true_ending(searches, survey.depth()))
@@ -134,7 +136,7 @@ test "no limit makes a survey leave out a rule that shows a disagreement as soon
   alphabet = calls_over(1, Verb.all)
   pairs = draft.questions().flat_map(question => draft.pairs(question))
   unlimited = Map.of(pairs, pair => {
-    (pair, Search.run(Pair.blank(pair.left, pair.right, capacity), alphabet, 6, _ => {}).examples())
+    (pair, searched(Pair.blank(pair.left, pair.right, capacity), alphabet, 6).examples())
   })
 
   for max_states in 1..=40 {

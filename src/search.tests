@@ -6,8 +6,9 @@ import ./options { Setup }
 import ./pair { Step }
 import ./scripts { calls_in, setup_of }
 
-fn searched(blank: Pair, alphabet: [Call], depth: Int) -> Search {
-  Search.run(blank, alphabet, depth, _ => {})
+// Runs a search that nobody watches.
+pub fn searched(blank: Pair, alphabet: [Call], depth: Int, max_states: Int = no_limit) -> Search {
+  Search.run(blank, alphabet, depth, _ => {}, max_states)
 }
 
 // Returns the length of the example for each disagreement.
@@ -126,7 +127,7 @@ fn expect_as_models(
   depth: Int,
   max_states: Int = no_limit,
 ) {
-  search = Search.run(Pair.blank(left, right, capacity), alphabet, depth, _ => {}, max_states)
+  search = searched(Pair.blank(left, right, capacity), alphabet, depth, max_states)
   expected = search_models(
     Model { setup: left, capacity },
     Model { setup: right, capacity },
@@ -189,13 +190,14 @@ test "a search is exhausted at the same depth, whether or not that's its limit" 
   }
 }
 
-type SmallLimit = Int where 1 <= it <= 150
+// These limits stop a search of two names within its first few depths.
+type TwoNameLimit = Int where 1 <= it <= 150
 
 test "a limit stops a search where it stops the models'" (
   left: Setup,
   right: Setup,
   capacity: Capacity,
-  max_states: SmallLimit,
+  max_states: TwoNameLimit,
 ) {
   expect_as_models(left, right, capacity, calls_over(2, Verb.all), 99, max_states)
 }

@@ -2,9 +2,13 @@ import ./alphabet { calls_over }
 import ./call { Verb }
 import ./options { Setup }
 import ./scripts { draft_of, setup_of }
+import ./search { searched }
 
-type SmallDepth = Int where 1 <= it <= 5
-type SmallLimit = Int where 1 <= it <= 60
+// A survey runs up to 189 searches, so its drawn depths stay low.
+type SurveyDepth = Int where 1 <= it <= 5
+
+// A search of one name has few states, so a larger limit would seldom cut it short.
+type OneNameLimit = Int where 1 <= it <= 60
 
 // A bit for each rule that's allowed.
 type TwoBits = Int where 1 <= it <= 3
@@ -103,7 +107,7 @@ fn expect_as_searches(
           right = left[..choice] + [later] + left[choice + 1..]
           pair = SetupPair { left: setup_with(left), right: setup_with(right) }
           blank = Pair.blank(pair.left, pair.right, capacity)
-          search = Search.run(blank, alphabet, depth, _ => {}, max_states)
+          search = searched(blank, alphabet, depth, max_states)
           sightings += search.examples().map(example => Sighting { rules: left, pair, example })
           searches.push(search)
         }
@@ -126,7 +130,7 @@ fn expect_as_searches(
 test "a survey sums up the searches of its pairs" (
   drawn: DrawnDraft,
   capacity: Capacity,
-  depth: SmallDepth,
+  depth: SurveyDepth,
 ) {
   set_time_limit(120s)
   expect_as_searches(drawn, capacity, calls_over(1, Verb.all), depth)
@@ -142,7 +146,7 @@ test "a survey is only exhausted once its deepest search is" {
 test "a survey with a limit sums up searches that each have that limit" (
   drawn: DrawnDraft,
   capacity: Capacity,
-  max_states: SmallLimit,
+  max_states: OneNameLimit,
 ) {
   set_time_limit(120s)
   expect_as_searches(drawn, capacity, calls_over(1, Verb.all), 6, max_states)
@@ -176,7 +180,7 @@ test "two setups that differ in any choices never disagree sooner than a survey'
   left: Setup,
   right: Setup,
   capacity: Capacity,
-  depth: SmallDepth,
+  depth: SurveyDepth,
   without: List<Verb>,
 ) {
   set_time_limit(120s)
@@ -190,9 +194,7 @@ test "two setups that differ in any choices never disagree sooner than a survey'
   alphabet = calls_over(1, Verb.all.filter(verb => not without.first_items(3).has(verb)))
   survey = Survey.run(drawn.draft(), capacity, alphabet, depth)
   listed = survey.sections.flat_map(section => section.findings.values())
-  for example in Search
-      .run(Pair.blank(left, right, capacity), alphabet, depth, _ => {})
-      .examples() {
+  for example in searched(Pair.blank(left, right, capacity), alphabet, depth).examples() {
     expect listed.any(finding => finding.example.steps.size <= example.steps.size)
   }
 }
