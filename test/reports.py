@@ -1,9 +1,9 @@
 #!/usr/bin/env python3
 # Checks the built program's reports as a reader would, from their text alone.
 import itertools
-import os
 import re
-import subprocess
+
+from program import RULES, depth_of, examples_of, run, volume_options, volumes_of
 
 DEPTH = 7
 
@@ -20,24 +20,14 @@ COMPARISONS = [
 ]
 
 
-def run(*arguments):
-    command = [os.environ["PROGRAM"], *map(str, arguments)]
-    return subprocess.run(command, check=True, capture_output=True, text=True).stdout
-
-
-def volume_options(left, right, blocks, records):
-    return ["--left", left, "--right", right, "--blocks", blocks, "--records", records]
-
-
 def search(volumes, depth):
     """Returns the options for the volumes that the report names, and its examples by heading."""
     report = run(*volumes, "search", "--depth", depth)
-    assert f"\nDepth:  {depth}, " in report, report
-    scope = re.match(r"Left: +(.*)\nRight: +(.*)\nFree: +(\d+) block.*, and (\d+) record", report)
-    examples = re.findall(r"^  \d+\.\d+ (.*)\n((?:      .*\n)+)", report, re.MULTILINE)
-    by_heading = {heading: [line[6:] for line in body.splitlines()] for heading, body in examples}
-    assert f"\nFound:  {len(by_heading)} distinct" in report, report
-    return volume_options(*scope.groups()), by_heading
+    assert depth_of(report) == depth, report
+    examples = examples_of(report)
+    by_heading = {example.heading: example for example in examples}
+    assert len(by_heading) == len(examples), report
+    return volumes_of(report), by_heading
 
 
 def outcome(call, answer):
@@ -63,34 +53,40 @@ def check_heading(heading, last_line):
     assert heading.endswith(f": {difference}"), (heading, last_line)
 
 
-for left, right, blocks, records in COMPARISONS:
-    volumes = volume_options(left, right, blocks, records)
-    stated_volumes, examples = search(volumes, DEPTH)
-    assert examples, volumes
+def check_replay(volumes, example):
+    """The example replays to its own lines. Only its last call differs, as its heading says."""
+    assert run(*volumes, "replay", *example.calls()).splitlines() == example.steps, example
+    assert [step for step in example.steps if " | " in step] == example.steps[-1:], example
+    check_heading(example.heading, example.steps[-1])
 
-    # On the volumes that the report names, each example replays to the lines that were printed.
-    # Only its last call differs, in the way that its heading says.
-    for heading, lines in examples.items():
-        calls = [line.split("  ")[0] for line in lines]
-        assert run(*stated_volumes, "replay", *calls).splitlines() == lines, lines
-        assert [line for line in lines if " | " in line] == lines[-1:], lines
-        check_heading(heading, lines[-1])
 
-    # A shallower search finds just the examples that are short enough for it.
-    for depth in range(1, DEPTH):
-        short_enough = {heading: lines for heading, lines in examples.items() if len(lines) <= depth}
-        assert search(volumes, depth)[1] == short_enough, (volumes, depth)
+def check_examples_replay_and_are_shortest():
+    for left, right, blocks, records in COMPARISONS:
+        volumes = volume_options(left, right, blocks, records)
+        stated_volumes, examples = search(volumes, DEPTH)
+        assert examples, volumes
+        for example in examples.values():
+            check_replay(stated_volumes, example)
 
-    assert search(volume_options(left, left, blocks, records), DEPTH)[1] == {}, left
+        # A shallower search finds just the examples that are short enough for it.
+        for depth in range(1, DEPTH):
+            short_enough = {heading: each for heading, each in examples.items() if len(each.steps) <= depth}
+            assert search(volumes, depth)[1] == short_enough, (volumes, depth)
 
-# No two sides that have the same full rule are said to differ on a question about writes.
-SETUPS = [
-    f"{design},rename={rename},unlink={unlink}"
-    for design in ["entries", "records"]
-    for rename in ["replace", "files", "refuse"]
-    for unlink in ["keep", "revoke", "refuse"]
-]
+        # A setup never disagrees with itself.
+        assert search(volume_options(left, left, blocks, records), DEPTH)[1] == {}, left
 
-for left, right, full in itertools.product(SETUPS, SETUPS, ["short", "spill", "refuse"]):
-    report = run(*volume_options(f"{left},full={full}", f"{right},full={full}", 2, 3), "search", "--names", 2)
-    assert not re.search(r"^\d+\. .* write ", report, re.MULTILINE), report
+
+def check_one_full_rule_raises_no_question_about_writes():
+    setups = [
+        f"{design},rename={rename},unlink={unlink}"
+        for design, rename, unlink in itertools.product(RULES["design"], RULES["rename"], RULES["unlink"])
+    ]
+    for left, right, full in itertools.product(setups, setups, RULES["full"]):
+        volumes = volume_options(f"{left},full={full}", f"{right},full={full}", 2, 3)
+        report = run(*volumes, "search", "--names", 2)
+        assert not re.search(r"^\d+\. .* write ", report, re.MULTILINE), report
+
+
+check_examples_replay_and_are_shortest()
+check_one_full_rule_raises_no_question_about_writes()

@@ -2,18 +2,11 @@
 # Puts each survey's text together from what `search` prints for its pairs, compares that with what
 # `survey` prints, and runs every Replay command. With --default, it does so for the default survey.
 import itertools
-import os
 import re
 import shlex
-import subprocess
 import sys
 
-EVERYTHING = {
-    "design": ["entries", "records"],
-    "rename": ["replace", "files", "refuse"],
-    "unlink": ["keep", "revoke", "refuse"],
-    "full": ["short", "spill", "refuse"],
-}
+from program import RULES, depth_of, examples_of, run, states_of, volumes_of
 
 # The narrowed choices, the free blocks and records, and the other options.
 DEFAULT = [({}, 4, 4, "")]
@@ -27,11 +20,6 @@ SURVEYS = [
 ]
 
 
-def run(*arguments):
-    command = [os.environ["PROGRAM"], *arguments]
-    return subprocess.run(command, check=True, capture_output=True, text=True).stdout
-
-
 def selections(rules_by_choice):
     return [f"{choice}={','.join(rules)}" for choice, rules in rules_by_choice.items()]
 
@@ -41,19 +29,10 @@ def sides(left, right):
     return f"--left {spelled(left)} --right {spelled(right)}"
 
 
-def depth_of(report):
-    return int(re.search(r"Depth:  (\d+)", report)[1])
-
-
-def states_of(report):
-    return int(re.search(r"through ([\d,]+) state", report)[1].replace(",", ""))
-
-
-def went_past(depth, report, free, options):
+def went_past(depth, report, options):
     """Returns whether a search went through more states than it takes to finish this depth."""
-    left, right = re.match(r"Left: +(.*)\nRight: +(.*)", report).groups()
     scope = re.sub(r"--(depth|max-states) \d+", "", options)
-    shallow = run(*f"search --left {left} --right {right} {free} {scope} --depth {depth}".split())
+    shallow = run("search", *volumes_of(report), *scope.split(), "--depth", depth)
     return states_of(report) > states_of(shallow)
 
 
@@ -65,14 +44,14 @@ def section_examples(allowed, choice, searches, free):
     """Returns the text of each example, without its number."""
     sightings = {}
     for left, right, report in searches:
-        for heading, steps in re.findall(r"^  \d+\.\d+ (.*)\n((?:      .*\n)+)", report, re.MULTILINE):
-            sightings.setdefault(heading, []).append((steps, left, right))
+        for example in examples_of(report):
+            sightings.setdefault(example.heading, []).append((example, left, right))
 
     stopped = cut_short(report for _, _, report in searches)
     examples = []
     for heading, seen in sightings.items():
-        steps, left, right = min(seen, key=lambda sighting: sighting[0].count("\n"))
-        if any(depth_of(report) < steps.count("\n") - 1 for report in stopped):
+        example, left, right = min(seen, key=lambda sighting: len(sighting[0].steps))
+        if any(depth_of(report) < len(example.steps) - 1 for report in stopped):
             continue  # That search may have missed a shorter one.
 
         only = {}
@@ -81,12 +60,12 @@ def section_examples(allowed, choice, searches, free):
             if other != choice and with_rules != rules:
                 only[other] = with_rules
 
-        text = f"{heading}\n{steps}"
-        if only and any(depth_of(report) < steps.count("\n") for report in stopped):
+        text = f"{heading}\n" + "".join(f"      {step}\n" for step in example.steps)
+        if only and any(depth_of(report) < len(example.steps) for report in stopped):
             text += "    Cut short before it could tell which rules this needs.\n"
         elif only:
             text += f"    Seen only with: {' '.join(selections(only))}\n"
-        calls = [f"'{line.strip().split('  ')[0]}'" for line in steps.splitlines()]
+        calls = [f"'{call}'" for call in example.calls()]
         text += f"    Replay: fsdiff replay {sides(left, right)} {free} {' '.join(calls)}\n"
         examples.append((len(calls), heading, text))
     return [text for _, _, text in sorted(examples)]
@@ -110,7 +89,7 @@ def expected_survey(allowed, free, options):
     beyond = "No new state was left, so longer sequences show nothing more."
     if not all(beyond in report for report in reports):
         beyond = "Longer sequences weren't tried."
-    if any(went_past(depth, report, free, options) for report in reports):
+    if any(went_past(depth, report, options) for report in reports):
         beyond = "Only some longer sequences were tried."
     return "\n".join([
         f"Allow:  {' '.join(selections(allowed))}",
@@ -122,13 +101,17 @@ def expected_survey(allowed, free, options):
     ])
 
 
+def check_replay_commands(survey):
+    examples = examples_of(survey)
+    assert examples, survey
+    for example in examples:
+        command = re.fullmatch(r"Replay: fsdiff (.*)", example.notes[-1])[1]
+        assert run(*shlex.split(command)).splitlines() == example.steps, command
+
+
 for narrowed, blocks, records, options in DEFAULT if "--default" in sys.argv else SURVEYS:
     free = f"--blocks {blocks} --records {records}"
     allow = [f"--allow={selection}" for selection in selections(narrowed)]
     survey = run("survey", *allow, *free.split(), *options.split())
-    assert survey == expected_survey({**EVERYTHING, **narrowed}, free, options), survey
-
-    replays = re.findall(r"((?:^      .*\n)+)(?:    (?:Seen|Cut).*\n)?    Replay: fsdiff (.*)", survey, re.MULTILINE)
-    assert replays and f"\nFound:  {len(replays)} distinct" in survey, survey
-    for steps, command in replays:
-        assert run(*shlex.split(command)).splitlines() == [line[6:] for line in steps.splitlines()], command
+    assert survey == expected_survey({**RULES, **narrowed}, free, options), survey
+    check_replay_commands(survey)
