@@ -6,7 +6,7 @@ import ./options { Design, FullRule, RenameRule, Rules, Setup, UnlinkRule }
 pub data Draft { selections: List<Selection> = [] }
 
 // Two rules of one choice that a draft doesn't decide between. The earlier one is on the left.
-pub data Question { left: Rule, right: Rule }
+pub data RulePair { left: Rule, right: Rule }
 
 pub data SetupPair { left: Setup, right: Setup }
 
@@ -23,51 +23,51 @@ pub fn Draft.allowed(self, choice: Choice) -> Selection {
   Selection { choice, rules: choice.rules().filter(rule => @allows(rule)) }
 }
 
-pub spec fn Draft.leaves_open(self, question: Question) -> Bool {
-  (left, right) = (question.left, question.right)
+pub spec fn Draft.leaves_open(self, rule_pair: RulePair) -> Bool {
+  (left, right) = (rule_pair.left, rule_pair.right)
   left != right and left.choice() == right.choice() and @allows(left) and @allows(right)
 }
 
-// Both setups are allowed, and they differ only in the question's rules.
-pub spec fn Draft.has_pair(self, question: Question, pair: SetupPair) -> Bool {
+// Both setups are allowed, and they differ only in these two rules.
+pub spec fn Draft.has_pair(self, rule_pair: RulePair, pair: SetupPair) -> Bool {
   @allows_setup(pair.left) and @allows_setup(pair.right) and every choice in Choice.all {
-    if choice == question.left.choice() {
-      choice.rule_in(pair.left) == question.left and choice.rule_in(pair.right) == question.right
+    if choice == rule_pair.left.choice() {
+      choice.rule_in(pair.left) == rule_pair.left and choice.rule_in(pair.right) == rule_pair.right
     } else {
       choice.rule_in(pair.left) == choice.rule_in(pair.right)
     }
   }
 }
 
-pub fn Draft.questions(self) -> List<Question> {
-  claim every question in result { @leaves_open(question) }
-  claim every question: Question {
-    if @leaves_open(question) {
-      result.has(question) or result.has(Question { left: question.right, right: question.left })
+pub fn Draft.rule_pairs(self) -> List<RulePair> {
+  claim every rule_pair in result { @leaves_open(rule_pair) }
+  claim every rule_pair: RulePair {
+    if @leaves_open(rule_pair) {
+      result.has(rule_pair) or result.has(RulePair { left: rule_pair.right, right: rule_pair.left })
     }
   }
 
-  all_questions.filter(question => @allows(question.left) and @allows(question.right))
+  all_rule_pairs.filter(rule_pair => @allows(rule_pair.left) and @allows(rule_pair.right))
 }
 
-pub fn Draft.pairs(self, question: Question) -> List<SetupPair> {
-  proved require @leaves_open(question)
-  claim every pair: SetupPair { result.has(pair) == @has_pair(question, pair) }
+pub fn Draft.setup_pairs(self, rule_pair: RulePair) -> List<SetupPair> {
+  proved require @leaves_open(rule_pair)
+  claim every pair: SetupPair { result.has(pair) == @has_pair(rule_pair, pair) }
 
   all_setups()
-    .filter(left => @allows_setup(left) and question.left.choice().rule_in(left) == question.left)
-    .map(left => SetupPair { left, right: question.right.applied_to(left) })
+    .filter(left => @allows_setup(left) and rule_pair.left.choice().rule_in(left) == rule_pair.left)
+    .map(left => SetupPair { left, right: rule_pair.right.applied_to(left) })
 }
 
-const all_questions = Choice.all.flat_map(choice => questions_among(choice.rules()))
+const all_rule_pairs = Choice.all.flat_map(choice => rule_pairs_among(choice.rules()))
 
-fn questions_among(rules: [Rule]) -> List<Question> {
-  var questions = List<Question>()
+fn rule_pairs_among(rules: [Rule]) -> List<RulePair> {
+  var rule_pairs = List<RulePair>()
   for at, left in rules {
-    questions += rules[at + 1..].map(right => Question { left, right })
+    rule_pairs += rules[at + 1..].map(right => RulePair { left, right })
   }
 
-  questions
+  rule_pairs
 }
 
 // This order decides which of two equally short examples a survey lists.

@@ -1,15 +1,15 @@
 import ./scripts { draft_of }
 
 fn titles(draft: Draft) -> Text {
-  draft.questions().map(question => "{question.left}/{question.right}").join(" ")
+  draft.rule_pairs().map(rule_pair => "{rule_pair.left}/{rule_pair.right}").join(" ")
 }
 
-test "with everything allowed, there are 10 questions and 189 pairs" {
+test "with everything allowed, there are 10 rule pairs and 189 pairs of setups" {
   draft = Draft {}
   expect titles(draft)
     == "entries/records replace/files replace/refuse files/refuse "
       + "keep/revoke keep/refuse revoke/refuse short/spill short/refuse spill/refuse"
-  expect draft.questions().sum(question => draft.pairs(question).size) == 189
+  expect draft.rule_pairs().sum(rule_pair => draft.setup_pairs(rule_pair).size) == 189
 }
 
 test "a selection narrows its own choice, in whatever order it's given" {
@@ -18,13 +18,13 @@ test "a selection narrows its own choice, in whatever order it's given" {
     == "entries/records replace/files replace/refuse files/refuse short/refuse"
 }
 
-test "a single setup leaves no question" {
-  expect draft_of("design=records rename=files unlink=keep full=spill").questions().is_empty()
+test "a single setup leaves no rule pair" {
+  expect draft_of("design=records rename=files unlink=keep full=spill").rule_pairs().is_empty()
 }
 
-test "a question's pairs differ only in its rules, with the earlier one on the left" {
+test "a rule pair's setups differ only in its rules, with the earlier one on the left" {
   draft = draft_of("rename=refuse,replace unlink=revoke full=refuse,spill")
-  pairs = draft.pairs(Question { left: :rename(:replace), right: :rename(:refuse) })
+  pairs = draft.setup_pairs(RulePair { left: :rename(:replace), right: :rename(:refuse) })
   expect pairs.map(pair => "{pair.left}") == [
     "entries,rename=replace,unlink=revoke,full=spill",
     "entries,rename=replace,unlink=revoke,full=refuse",

@@ -116,8 +116,8 @@ fn grouped(examples: [Example], blank: Pair) -> Text {
 }
 
 fn section_lines(number: Int, section: Section, survey: Survey) -> Text {
-  question = section.question
-  var text = "\n{number}. {question.left.choice().name}: {question.left} or {question.right}\n"
+  (left, right) = (section.rule_pair.left, section.rule_pair.right)
+  var text = "\n{number}. {left.choice().name}: {left} or {right}\n"
   if section.findings.is_empty() { text.add("\n  None found.\n") }
   findings = section.findings.values().sorted_by(finding => {
     (finding.example.steps.size, heading(finding.example.disagreement))
@@ -133,7 +133,7 @@ fn section_lines(number: Int, section: Section, survey: Survey) -> Text {
 }
 
 fn rules_line(finding: Finding, section: Section, draft: Draft) -> Text {
-  only_with = finding.seen_only_with(section.question, draft)
+  only_with = finding.seen_only_with(section.rule_pair, draft)
   if only_with.is_empty() { return "" }
   if section.can_tell_rules(finding) {
     "    Seen only with: {spaced(only_with)}\n"

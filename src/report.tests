@@ -112,7 +112,7 @@ test "a survey's Depth line says what any of its searches tried, whatever the li
   alphabet = calls_over(1, Verb.all)
   for max_states in 1..=40 {
     survey = Survey.run(draft, capacity, alphabet, 5, max_states)
-    searches = draft.questions().flat_map(question => draft.pairs(question)).map(pair => {
+    searches = draft.rule_pairs().flat_map(rule_pair => draft.setup_pairs(rule_pair)).map(pair => {
       searched(Pair.blank(pair.left, pair.right, capacity), alphabet, 5, max_states)
     })
 
@@ -134,7 +134,7 @@ test "no limit makes a survey leave out a rule that shows a disagreement as soon
   size = each(1, 2, 4)
   capacity = Capacity { blocks: size, records: size }
   alphabet = calls_over(1, Verb.all)
-  pairs = draft.questions().flat_map(question => draft.pairs(question))
+  pairs = draft.rule_pairs().flat_map(rule_pair => draft.setup_pairs(rule_pair))
   unlimited = Map.of(pairs, pair => {
     (pair, searched(Pair.blank(pair.left, pair.right, capacity), alphabet, 6).examples())
   })
@@ -143,7 +143,7 @@ test "no limit makes a survey leave out a rule that shows a disagreement as soon
     survey = Survey.run(draft, capacity, alphabet, 6, max_states)
     for section in survey.sections {
       text = section_lines(1, section, survey)
-      for pair in draft.pairs(section.question) {
+      for pair in draft.setup_pairs(section.rule_pair) {
         for example in unlimited.get(pair) else panic("every pair was searched") {
           listed = section.findings.get(example.disagreement) else continue
           if example.steps.size > listed.example.steps.size { continue }

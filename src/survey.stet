@@ -6,7 +6,7 @@ import ./answer { Answer }
 import ./call { Call }
 import ./choice { Choice, Rule, Selection }
 import ./disagreement { Disagreement, Example }
-import ./draft { Draft, Question, SetupPair }
+import ./draft { Draft, RulePair, SetupPair }
 import ./file_system { Capacity }
 import ./options { Setup }
 import ./pair { Pair }
@@ -22,9 +22,9 @@ pub data Finding {
 
 pub type Findings = Map<Disagreement, Finding>
 
-// What the pairs for one question show.
+// What the pairs of setups that differ only in these two rules show.
 pub data Section {
-  question: Question,
+  rule_pair: RulePair,
   findings: Findings = Map(),
   pair_count: Size = 0,
   depth: Size = 0,            // the greatest of any pair's search
@@ -41,12 +41,12 @@ pub type Survey {
   pub readonly max_states: StateLimit,
   pub readonly sections: List<Section>,
 }
-  claim @sections.map(section => section.question) == @draft.questions()
+  claim @sections.map(section => section.rule_pair) == @draft.rule_pairs()
 
   // Each example is from two allowed setups that differ only in its section's rules.
   claim every section in @sections {
     every disagreement, finding in section.findings {
-      @draft.has_pair(section.question, finding.pair)
+      @draft.has_pair(section.rule_pair, finding.pair)
         and finding.shows(disagreement, @capacity, @alphabet, section.longest())
     }
   }
@@ -99,7 +99,7 @@ spec fn Section.covers_all(
   depth: Int,
 ) -> Bool {
   every pair: SetupPair {
-    if draft.has_pair(@question, pair) {
+    if draft.has_pair(@rule_pair, pair) {
       @covers(Pair.blank(pair.left, pair.right, capacity), alphabet, depth)
     }
   }
@@ -126,7 +126,7 @@ spec fn Section.reaches(self, depth: Int) -> Bool {
 // Wherever a limit stopped the searches, no pair shows a listed disagreement in fewer calls.
 pub proof fn examples_are_shortest(survey: Survey, at: Size, pair: SetupPair, calls: List<Call>) {
   require calls.size <= 1 << 48, at < survey.sections.size
-  require survey.draft.has_pair(survey.sections[at].question, pair)
+  require survey.draft.has_pair(survey.sections[at].rule_pair, pair)
   require can_be_found(Pair.blank(pair.left, pair.right, survey.capacity), survey.alphabet, calls)
   claim every disagreement, finding in survey.sections[at].findings {
     if shown(Pair.blank(pair.left, pair.right, survey.capacity), calls) == disagreement {
@@ -139,13 +139,13 @@ pub proof fn examples_are_shortest(survey: Survey, at: Size, pair: SetupPair, ca
 // disagreement in as few calls.
 pub proof fn no_rule_is_left_out(survey: Survey, at: Size, pair: SetupPair, calls: List<Call>) {
   require calls.size <= 1 << 48, at < survey.sections.size
-  require survey.draft.has_pair(survey.sections[at].question, pair)
+  require survey.draft.has_pair(survey.sections[at].rule_pair, pair)
   require can_be_found(Pair.blank(pair.left, pair.right, survey.capacity), survey.alphabet, calls)
   claim every disagreement, finding in survey.sections[at].findings {
     if shown(Pair.blank(pair.left, pair.right, survey.capacity), calls) == disagreement
         and calls.size <= finding.example.steps.size
         and survey.sections[at].can_tell_rules(finding) {
-      every named in finding.seen_only_with(survey.sections[at].question, survey.draft) {
+      every named in finding.seen_only_with(survey.sections[at].rule_pair, survey.draft) {
         named.rules.has(named.choice.rule_in(pair.left))
       }
     }
@@ -179,7 +179,7 @@ pub proof fn no_rule_is_left_out(survey: Survey, at: Size, pair: SetupPair, call
 
   prove every disagreement, finding in section.findings {
     if is_seen_with(section.findings, disagreement, pair.left) {
-      every named in finding.seen_only_with(section.question, survey.draft) {
+      every named in finding.seen_only_with(section.rule_pair, survey.draft) {
         named.rules.has(named.choice.rule_in(pair.left))
       }
     }
@@ -226,9 +226,15 @@ pub fn Survey.run(
   claim result.max_states == max_states
   claim before Section.run(max_states: limit) { limit == max_states }
 
-  sections = draft.questions().map(question => {
-    section =
-      Section.run(question, draft.pairs(question), capacity, alphabet, max_depth, max_states)
+  sections = draft.rule_pairs().map(rule_pair => {
+    section = Section.run(
+      rule_pair,
+      draft.setup_pairs(rule_pair),
+      capacity,
+      alphabet,
+      max_depth,
+      max_states,
+    )
     prove section.covers_all(draft, capacity, alphabet, max_depth)
     section
   })
@@ -261,7 +267,7 @@ pub fn Survey.has_tried_longer(self) -> Bool {
 
 // A search already uses every core, so the pairs take turns, and only one has its states in memory.
 fn Section.run(
-  question: Question,
+  rule_pair: RulePair,
   pairs: [SetupPair],
   capacity: Capacity,
   alphabet: [Call],
@@ -272,7 +278,7 @@ fn Section.run(
   claim before Search.run(max_states: limit) { limit == max_states }
   claim max_states < no_limit or result.cut_depth is none
 
-  claim result.question == question and result.reaches(max_depth)
+  claim result.rule_pair == rule_pair and result.reaches(max_depth)
   claim every disagreement, finding in result.findings {
     pairs.has(finding.pair) and finding.shows(disagreement, capacity, alphabet, result.longest())
   }
@@ -281,9 +287,9 @@ fn Section.run(
     result.covers(Pair.blank(pair.left, pair.right, capacity), alphabet, max_depth)
   }
 
-  var section = Section { question, pair_count: pairs.size }
+  var section = Section { rule_pair, pair_count: pairs.size }
   for at, pair in pairs {
-    invariant section.question == question and section.reaches(max_depth)
+    invariant section.rule_pair == rule_pair and section.reaches(max_depth)
     invariant max_states < no_limit or section.cut_depth is none
     invariant every disagreement, finding in section.findings {
       pairs.has(finding.pair)
@@ -382,14 +388,14 @@ pub fn Section.can_tell_rules(self, finding: Finding) -> Bool {
 }
 
 // Returns the rules that a finding was seen with, for each other choice that allows more.
-pub fn Finding.seen_only_with(self, question: Question, draft: Draft) -> List<Selection> {
+pub fn Finding.seen_only_with(self, rule_pair: RulePair, draft: Draft) -> List<Selection> {
   claim every named in result {
     every rule in @seen_with {
       if rule.choice() == named.choice and draft.allows(rule) { named.rules.has(rule) }
     }
   }
 
-  Choice.all.filter(choice => choice != question.left.choice()).filter_map(choice => {
+  Choice.all.filter(choice => choice != rule_pair.left.choice()).filter_map(choice => {
     allowed = draft.allowed(choice).rules
     rules = allowed.filter(rule => @seen_with.has(rule))
     if rules.size < allowed.size { Selection { choice, rules } } else { none }

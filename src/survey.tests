@@ -73,7 +73,7 @@ fn expect_summary(section: Section, sightings: [Sighting], drawn: DrawnDraft, ch
       }
     }
 
-    expect finding.seen_only_with(section.question, drawn.draft()).map(each => "{each}") == limits
+    expect finding.seen_only_with(section.rule_pair, drawn.draft()).map(each => "{each}") == limits
   }
 }
 
@@ -113,7 +113,7 @@ fn expect_as_searches(
         }
 
         section = survey.sections[section_count]
-        expect "{section.question.left} {section.question.right}" == "{earlier} {later}"
+        expect "{section.rule_pair.left} {section.rule_pair.right}" == "{earlier} {later}"
         expect_summary(section, known_shortest(sightings, searches[first_search..]), drawn, choice)
         section_count += 1
       }

@@ -55,13 +55,13 @@ proof fn agrees_unless_listed(
   }
 }
 
-proof fn pair_ends_alike(survey: Survey, question: Question, pair: SetupPair, calls: List<Call>) {
+proof fn pair_ends_alike(survey: Survey, rule_pair: RulePair, pair: SetupPair, calls: List<Call>) {
   require calls.size <= 1 << 48, survey.extends_to(calls), not survey.lists_within(calls.size)
-  require survey.draft.questions().has(question), survey.draft.has_pair(question, pair)
+  require survey.draft.rule_pairs().has(rule_pair), survey.draft.has_pair(rule_pair, pair)
   claim ends_alike(Pair.blank(pair.left, pair.right, survey.capacity), calls)
 
   blank = Pair.blank(pair.left, pair.right, survey.capacity)
-  if survey.sections.first_where(section => section.question == question) is some(section) {
+  if survey.sections.first_where(section => section.rule_pair == rule_pair) is some(section) {
     agrees_unless_listed(section, blank, survey.alphabet, survey.max_depth, calls)
     sides_are_independent(blank, calls)
   }
@@ -74,11 +74,11 @@ proof fn neighbors_end_alike(survey: Survey, setup: Setup, rule: Rule, calls: Li
   claim ends_alike(Pair.blank(setup, rule.applied_to(setup), survey.capacity), calls)
 
   (own, other) = (rule.choice().rule_in(setup), rule.applied_to(setup))
-  question = Question { left: own, right: rule }
-  if survey.draft.questions().has(question) {
-    pair_ends_alike(survey, question, SetupPair { left: setup, right: other }, calls)
+  rule_pair = RulePair { left: own, right: rule }
+  if survey.draft.rule_pairs().has(rule_pair) {
+    pair_ends_alike(survey, rule_pair, SetupPair { left: setup, right: other }, calls)
   } else if own != rule {
-    reversed = Question { left: rule, right: own }
+    reversed = RulePair { left: rule, right: own }
     pair_ends_alike(survey, reversed, SetupPair { left: other, right: setup }, calls)
   }
 }
