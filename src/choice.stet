@@ -1,4 +1,4 @@
-// A setup as four choices, each settled by one rule, so that a survey can treat them all alike.
+// A setup as four choices, each settled by one rule, so that they can all be treated alike.
 import ./options { Design, FullRule, RenameRule, Setup, UnlinkRule }
 
 pub type Choice = design | rename | unlink | full

@@ -30,7 +30,8 @@ pub fn search_report(left: Setup, right: Setup, scope: Scope, search: Search) ->
   examples = search.examples()
   searched = sides_lines(left, right) + scope_lines(scope)
   limit = limit_line(search.is_cut_short(), search.max_states)
-  "{searched}{depth_line(search)}{limit}{found_line(examples.size)}{grouped(examples, search.blank)}"
+  by_topic = examples.group_by(example => Topic.of(example, left, right, scope.capacity))
+  "{searched}{depth_line(search)}{limit}{found_line(examples.size)}{topics_lines(by_topic)}"
 }
 
 pub fn survey_report(scope: Scope, survey: Survey) -> Text {
@@ -102,14 +103,13 @@ fn found_line(count: Int) -> Text {
   "Found:  {count.with_noun("distinct disagreement", "distinct disagreements")}\n"
 }
 
-fn grouped(examples: [Example], blank: Pair) -> Text {
-  var text = "", section = 0
+fn topics_lines(by_topic: Map<Topic, List<Example>>) -> Text {
+  var text = "", number = 0
   for topic in Topic.all {
-    members = examples.filter(example => Topic.of(example, blank) == topic)
-    if members.is_empty() { continue }
-    section += 1
-    text.add("\n{section}. {topic.question}\n")
-    for index, example in members { text.add(example_lines(section, index + 1, example)) }
+    examples = by_topic.get(topic) else continue
+    number += 1
+    text.add("\n{number}. {topic.question}\n")
+    for index, example in examples { text.add(example_lines("{number}.{index + 1}", example)) }
   }
 
   text
@@ -124,7 +124,7 @@ fn section_lines(number: Int, section: Section, survey: Survey) -> Text {
   })
 
   for index, finding in findings {
-    text.add(example_lines(number, index + 1, finding.example))
+    text.add(example_lines("{number}.{index + 1}", finding.example))
     text.add(rules_line(finding, section, survey.draft))
     text.add("    Replay: {replay_command(finding.pair, survey.capacity, finding.example)}\n")
   }
@@ -148,9 +148,9 @@ fn replay_command(pair: SetupPair, capacity: Capacity, example: Example) -> Text
   "fsdiff replay --left {pair.left} --right {pair.right} {free} {calls}"
 }
 
-fn example_lines(section: Int, number: Int, example: Example) -> Text {
+fn example_lines(label: Str, example: Example) -> Text {
   steps = example.steps.map(step => "      {step_line(step)}").join("")
-  "\n  {section}.{number} {heading(example.disagreement)}\n{steps}"
+  "\n  {label} {heading(example.disagreement)}\n{steps}"
 }
 
 fn heading(disagreement: Disagreement) -> Text {

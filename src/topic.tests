@@ -1,13 +1,12 @@
-import ./choice { Choice }
-import ./file_system { Capacity }
 import ./model { Model }
-import ./options { Setup }
+import ./options { Rules }
+import ./pair { Step }
 import ./scripts { capacity_of, example_between, random_calls, setup_of }
 
 // Returns the question that a script's disagreement is listed under.
 fn question_for(left: Str, right: Str, blocks: u8, script: Str) -> Str? {
-  blank = Pair.blank(setup_of(left), setup_of(right), capacity_of(blocks))
-  Topic.of(try example_between(left, right, script, blocks), blank).question
+  example = try example_between(left, right, script, blocks)
+  Topic.of(example, setup_of(left), setup_of(right), capacity_of(blocks)).question
 }
 
 test "each topic's question fits its examples" {
@@ -58,11 +57,24 @@ test "a write that fails on one side and spills on the other can be about space"
   expect question_for("entries", "records,full=spill", 2, script) == Topic.space.question
 }
 
-// Returns whether blank models agree on all the calls, once both have one side's rule for a choice.
-fn agree_with_one_rule(choice: Choice, example: Example, left: Model, right: Model) -> Bool {
-  [choice.rule_in(left.setup), choice.rule_in(right.setup)].any(rule => {
-    var first = Model { setup: rule.applied_to(left.setup), capacity: left.capacity }
-    var second = Model { setup: rule.applied_to(right.setup), capacity: right.capacity }
+fn with_unlink_of(own: Rules, other: Rules) -> Rules { Rules { ..own, unlink: other.unlink } }
+fn with_full_of(own: Rules, other: Rules) -> Rules { Rules { ..own, full: other.full } }
+
+fn blank_with(model: Model, rules: Rules) -> Model {
+  Model { setup: Setup { design: model.setup.design, rules }, capacity: model.capacity }
+}
+
+// Returns whether blank models agree on all the calls, once one adopts a rule of the other's. This
+// doesn't use choice.stet, since the code that it checks does.
+fn agree_with_one_rule(
+  example: Example,
+  left: Model,
+  right: Model,
+  adopt: fn(Rules, Rules) -> Rules,
+) -> Bool {
+  [left.setup.rules, right.setup.rules].any(agreed => {
+    var first = blank_with(left, adopt(left.setup.rules, agreed))
+    var second = blank_with(right, adopt(right.setup.rules, agreed))
     for step in example.steps {
       if first.perform(step.call) != second.perform(step.call) { return false }
     }
@@ -83,10 +95,10 @@ fn has_cause(topic: Topic, example: Example, left: Model, right: Model) -> Bool 
   meets_size_limit = answers.has(:refused(:too_large))
     or (left.files + right.files).any(file => file.bytes.size > 80)
   looks_at_file = step.call is :stat(_) | :cat(_) | :read
-  is_unlink_cause = agree_with_one_rule(:unlink, example, left, right)
+  is_unlink_cause = agree_with_one_rule(example, left, right, with_unlink_of)
   is_full_cause = left_rules.full != right_rules.full
     and not is_unlink_cause
-    and (not designs_differ or agree_with_one_rule(:full, example, left, right))
+    and (not designs_differ or agree_with_one_rule(example, left, right, with_full_of))
   match topic {
     :links => step.call is :link(_, _) and designs_differ
     :replacing => step.call is :rename(_, _) and left_rules.rename != right_rules.rename
@@ -126,6 +138,6 @@ test "a topic only gets disagreements that have its cause" (
 
     example =
       Example.by_running(blank, changes + [call]) else panic("the volumes differ from the models")
-    expect has_cause(Topic.of(example, blank), example, next.0, next.1)
+    expect has_cause(Topic.of(example, left, right, capacity), example, next.0, next.1)
   }
 }

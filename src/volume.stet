@@ -5,7 +5,7 @@ import ./disk { Block, Disk, disk_blocks }
 import ./entries { Entries }
 import ./file_system { Capacity, FileSystem }
 import ./mount { Handle, Mount }
-import ./options { Rules, Setup }
+import ./options { Setup }
 import ./records { Records }
 import ./situation { Situation }
 
@@ -89,13 +89,6 @@ fn Volume.disk(self) -> read Disk {
   match self {
     :entries(mount) => mount.files.disk
     :records(mount) => mount.files.disk
-  }
-}
-
-pub fn Volume.rules(self) -> edit Rules {
-  match edit self {
-    :entries(mount) => mount.rules
-    :records(mount) => mount.rules
   }
 }
 
