@@ -1,5 +1,7 @@
 // Searches every two allowed setups that differ in a single choice, so that whatever they disagree
 // on is down to that choice.
+//
+// The code comes first, then what's proved of every survey, and then the terms that the claims use.
 part proofs/survey
 
 import ./answer { Answer }
@@ -58,161 +60,6 @@ pub type Survey {
 
   // Only a limit cuts a search short.
   claim @max_states < no_limit or every section in @sections { section.cut_depth is none }
-
-spec fn Finding.shows(
-  self,
-  disagreement: Disagreement,
-  capacity: Capacity,
-  alphabet: [Call],
-  depth: Int,
-) -> Bool {
-  @example.disagreement == disagreement
-    and is_over(alphabet, @example.calls())
-    and @example.steps.size <= depth
-    and @example.is_reproduced_from(Pair.blank(@pair.left, @pair.right, capacity))
-}
-
-// The most calls that an example may have.
-spec fn Section.longest(self) -> Int {
-  if @cut_depth is some(cut) { cut + 1 } else { @depth }
-}
-
-// Whatever a sequence shows on these volumes, the section has an example of it that's no longer,
-// and has seen it with their rules. If a search was cut short, that only goes for sequences within
-// its depth.
-spec fn Section.covers(self, blank: Pair, alphabet: [Call], depth: Int) -> Bool {
-  every calls: List<Call> {
-    if can_be_found(blank, alphabet, calls)
-        and (calls.size <= (@cut_depth else depth) or @is_exhausted) {
-      shown(blank, calls) is some(disagreement)
-        and has_within(@findings, disagreement, calls.size)
-        and is_seen_with(@findings, disagreement, blank.left.setup())
-    }
-  }
-}
-
-spec fn Section.covers_all(
-  self,
-  draft: Draft,
-  capacity: Capacity,
-  alphabet: [Call],
-  depth: Int,
-) -> Bool {
-  every pair: SetupPair {
-    if draft.has_pair(@rule_pair, pair) {
-      @covers(Pair.blank(pair.left, pair.right, capacity), alphabet, depth)
-    }
-  }
-}
-
-spec fn has_within(findings: Findings, disagreement: Disagreement, length: Int) -> Bool {
-  findings.get(disagreement) is some(finding) and finding.example.steps.size <= length
-}
-
-spec fn is_seen_with(findings: Findings, disagreement: Disagreement, setup: Setup) -> Bool {
-  findings.get(disagreement) is some(finding)
-    and every choice in Choice.all { finding.seen_with.has(choice.rule_in(setup)) }
-}
-
-// It only stopped short of this depth if there was nothing left to try, or a search was cut short.
-spec fn Section.reaches(self, depth: Int) -> Bool {
-  if @cut_depth is some(cut) {
-    cut < depth and @depth <= depth and not @is_exhausted
-  } else {
-    @depth == depth or (@depth < depth and @is_exhausted)
-  }
-}
-
-// Wherever a limit stopped the searches, no pair shows a listed disagreement in fewer calls.
-pub proof fn examples_are_shortest(survey: Survey, at: Size, pair: SetupPair, calls: List<Call>) {
-  require calls.size <= 1 << 48, at < survey.sections.size
-  require survey.draft.has_pair(survey.sections[at].rule_pair, pair)
-  require can_be_found(Pair.blank(pair.left, pair.right, survey.capacity), survey.alphabet, calls)
-  claim every disagreement, finding in survey.sections[at].findings {
-    if shown(Pair.blank(pair.left, pair.right, survey.capacity), calls) == disagreement {
-      finding.example.steps.size <= calls.size
-    }
-  }
-}
-
-// Where a section can tell an example's rules, it names those of each pair that shows the
-// disagreement in as few calls.
-pub proof fn no_rule_is_left_out(survey: Survey, at: Size, pair: SetupPair, calls: List<Call>) {
-  require calls.size <= 1 << 48, at < survey.sections.size
-  require survey.draft.has_pair(survey.sections[at].rule_pair, pair)
-  require can_be_found(Pair.blank(pair.left, pair.right, survey.capacity), survey.alphabet, calls)
-  claim every disagreement, finding in survey.sections[at].findings {
-    if shown(Pair.blank(pair.left, pair.right, survey.capacity), calls) == disagreement
-        and calls.size <= finding.example.steps.size
-        and survey.sections[at].can_tell_rules(finding) {
-      every named in finding.seen_only_with(survey.sections[at].rule_pair, survey.draft) {
-        named.rules.has(named.choice.rule_in(pair.left))
-      }
-    }
-  }
-
-  section = survey.sections[at]
-  prove every choice: Choice {
-    Choice.all.has(choice)
-      and choice.rule_in(pair.left).choice() == choice
-      and survey.draft.allows(choice.rule_in(pair.left))
-  }
-
-  prove every disagreement, _ in section.findings {
-    if shown(Pair.blank(pair.left, pair.right, survey.capacity), calls) == disagreement
-        and calls.size <= (section.cut_depth else survey.max_depth) {
-      is_seen_with(section.findings, disagreement, pair.left)
-    }
-  }
-
-  prove every _, finding in section.findings {
-    if section.can_tell_rules(finding) {
-      finding.example.steps.size <= (section.cut_depth else survey.max_depth)
-    }
-  }
-
-  prove every disagreement, finding in section.findings {
-    if is_seen_with(section.findings, disagreement, pair.left) {
-      every choice: Choice { finding.seen_with.has(choice.rule_in(pair.left)) }
-    }
-  }
-
-  prove every disagreement, finding in section.findings {
-    if is_seen_with(section.findings, disagreement, pair.left) {
-      every named in finding.seen_only_with(section.rule_pair, survey.draft) {
-        named.rules.has(named.choice.rule_in(pair.left))
-      }
-    }
-  }
-}
-
-// However many choices two allowed setups differ in, they can't disagree sooner than an example.
-pub proof fn nothing_is_hidden(survey: Survey, left: Setup, right: Setup, calls: List<Call>) {
-  require calls.size <= 1 << 48, survey.extends_to(calls)
-  require survey.draft.allows_setup(left), survey.draft.allows_setup(right)
-  require shown(Pair.blank(left, right, survey.capacity), calls) is not none
-  claim survey.lists_within(calls.size)
-
-  if not survey.lists_within(calls.size) { all_end_alike(survey, left, right, calls) }
-  sides_are_independent(Pair.blank(left, right, survey.capacity), calls)
-}
-
-// The calls are within the survey's scope, and the canonical form is faithful along them.
-spec fn Survey.extends_to(self, calls: [Call]) -> Bool {
-  is_over(@alphabet, calls)
-    and (calls.size <= @depth() or @is_exhausted())
-    and every pair: SetupPair {
-      stays_faithful(Pair.blank(pair.left, pair.right, @capacity), calls)
-    }
-}
-
-spec fn Survey.lists_within(self, length: Int) -> Bool {
-  any section in @sections { section.lists_within(length) }
-}
-
-spec fn Section.lists_within(self, length: Int) -> Bool {
-  any _, finding in @findings { finding.example.steps.size <= length }
-}
 
 pub fn Survey.run(
   draft: Draft,
@@ -344,42 +191,6 @@ fn record(edit findings: Findings, pair: SetupPair, examples: [Example]) {
   }
 }
 
-// The findings have the shortest of the earlier examples and the pair's, and no others.
-spec fn is_merge(
-  findings: Findings,
-  earlier: Findings,
-  pair: SetupPair,
-  examples: [Example],
-) -> Bool {
-  (every disagreement, was in earlier {
-    has_within(findings, disagreement, was.example.steps.size)
-  })
-    and (every example in examples {
-      has_within(findings, example.disagreement, example.steps.size)
-    })
-    and (every disagreement, finding in findings {
-      (earlier.get(disagreement) is some(was)
-          and was.pair == finding.pair
-          and was.example == finding.example)
-        or (finding.pair == pair
-          and examples.has(finding.example)
-          and finding.example.disagreement == disagreement)
-    })
-}
-
-// Each finding keeps the rules that it was seen with, and the examples' are seen with the setup's.
-spec fn keeps_rules(
-  findings: Findings,
-  earlier: Findings,
-  setup: Setup,
-  examples: [Example],
-) -> Bool {
-  (every disagreement, was in earlier {
-    findings.get(disagreement) is some(finding)
-      and every rule in was.seen_with { finding.seen_with.has(rule) }
-  }) and every example in examples { is_seen_with(findings, example.disagreement, setup) }
-}
-
 // Returns whether every pair has tried every sequence that's as long as the finding's example. If
 // not, a pair that would have shown its disagreement may have been cut short first.
 pub fn Section.can_tell_rules(self, finding: Finding) -> Bool {
@@ -400,4 +211,132 @@ pub fn Finding.seen_only_with(self, rule_pair: RulePair, draft: Draft) -> List<S
     rules = allowed.filter(rule => @seen_with.has(rule))
     if rules.size < allowed.size { Selection { choice, rules } } else { none }
   })
+}
+
+// What's proved of every survey
+
+// Wherever a limit stopped the searches, no pair shows a listed disagreement in fewer calls.
+pub proof fn examples_are_shortest(survey: Survey, at: Size, pair: SetupPair, calls: List<Call>) {
+  require calls.size <= 1 << 48, at < survey.sections.size
+  require survey.draft.has_pair(survey.sections[at].rule_pair, pair)
+  require can_be_found(Pair.blank(pair.left, pair.right, survey.capacity), survey.alphabet, calls)
+  claim every disagreement, finding in survey.sections[at].findings {
+    if shown(Pair.blank(pair.left, pair.right, survey.capacity), calls) == disagreement {
+      finding.example.steps.size <= calls.size
+    }
+  }
+}
+
+// Where a section can tell an example's rules, it names those of each pair that shows the
+// disagreement in as few calls.
+pub proof fn no_rule_is_left_out(survey: Survey, at: Size, pair: SetupPair, calls: List<Call>) {
+  require calls.size <= 1 << 48, at < survey.sections.size
+  require survey.draft.has_pair(survey.sections[at].rule_pair, pair)
+  require can_be_found(Pair.blank(pair.left, pair.right, survey.capacity), survey.alphabet, calls)
+  claim every disagreement, finding in survey.sections[at].findings {
+    if shown(Pair.blank(pair.left, pair.right, survey.capacity), calls) == disagreement
+        and calls.size <= finding.example.steps.size
+        and survey.sections[at].can_tell_rules(finding) {
+      every named in finding.seen_only_with(survey.sections[at].rule_pair, survey.draft) {
+        named.rules.has(named.choice.rule_in(pair.left))
+      }
+    }
+  }
+
+  seen_rules_are_named(survey, survey.sections[at], pair.left)
+  rules_are_seen(survey, at, pair, calls)
+}
+
+// However many choices two allowed setups differ in, they can't disagree sooner than an example.
+pub proof fn nothing_is_hidden(survey: Survey, left: Setup, right: Setup, calls: List<Call>) {
+  require calls.size <= 1 << 48, survey.extends_to(calls)
+  require survey.draft.allows_setup(left), survey.draft.allows_setup(right)
+  require shown(Pair.blank(left, right, survey.capacity), calls) is not none
+  claim survey.lists_within(calls.size)
+
+  if not survey.lists_within(calls.size) { all_end_alike(survey, left, right, calls) }
+  sides_are_independent(Pair.blank(left, right, survey.capacity), calls)
+}
+
+// The terms that the claims use
+
+spec fn Finding.shows(
+  self,
+  disagreement: Disagreement,
+  capacity: Capacity,
+  alphabet: [Call],
+  depth: Int,
+) -> Bool {
+  @example.disagreement == disagreement
+    and is_over(alphabet, @example.calls())
+    and @example.steps.size <= depth
+    and @example.is_reproduced_from(Pair.blank(@pair.left, @pair.right, capacity))
+}
+
+// The most calls that an example may have.
+spec fn Section.longest(self) -> Int {
+  if @cut_depth is some(cut) { cut + 1 } else { @depth }
+}
+
+// Whatever a sequence shows on these volumes, the section has an example of it that's no longer,
+// and has seen it with their rules. If a search was cut short, that only goes for sequences within
+// its depth.
+spec fn Section.covers(self, blank: Pair, alphabet: [Call], depth: Int) -> Bool {
+  every calls: List<Call> {
+    if can_be_found(blank, alphabet, calls)
+        and (calls.size <= (@cut_depth else depth) or @is_exhausted) {
+      shown(blank, calls) is some(disagreement)
+        and has_within(@findings, disagreement, calls.size)
+        and is_seen_with(@findings, disagreement, blank.left.setup())
+    }
+  }
+}
+
+spec fn Section.covers_all(
+  self,
+  draft: Draft,
+  capacity: Capacity,
+  alphabet: [Call],
+  depth: Int,
+) -> Bool {
+  every pair: SetupPair {
+    if draft.has_pair(@rule_pair, pair) {
+      @covers(Pair.blank(pair.left, pair.right, capacity), alphabet, depth)
+    }
+  }
+}
+
+spec fn has_within(findings: Findings, disagreement: Disagreement, length: Int) -> Bool {
+  findings.get(disagreement) is some(finding) and finding.example.steps.size <= length
+}
+
+spec fn is_seen_with(findings: Findings, disagreement: Disagreement, setup: Setup) -> Bool {
+  findings.get(disagreement) is some(finding)
+    and every choice in Choice.all { finding.seen_with.has(choice.rule_in(setup)) }
+}
+
+// It only stopped short of this depth if there was nothing left to try, or a search was cut short.
+spec fn Section.reaches(self, depth: Int) -> Bool {
+  if @cut_depth is some(cut) {
+    cut < depth and @depth <= depth and not @is_exhausted
+  } else {
+    @depth == depth or (@depth < depth and @is_exhausted)
+  }
+}
+
+// The calls are within the survey's scope, and the canonical form is faithful along them.
+spec fn Survey.extends_to(self, calls: [Call]) -> Bool {
+  is_over(@alphabet, calls)
+    and (calls.size <= @depth() or @is_exhausted())
+    and every pair: SetupPair {
+      stays_faithful(Pair.blank(pair.left, pair.right, @capacity), calls)
+    }
+}
+
+spec fn Survey.lists_within(self, length: Int) -> Bool {
+  any section in @sections { section.lists_within(length) }
+}
+
+spec fn Section.lists_within(self, length: Int) -> Bool {
+  any _, finding in @findings { finding.example.steps.size <= length }
 }

@@ -1,7 +1,94 @@
-// Why pairs that differ in one choice are enough. A volume's answers don't depend on what it's
-// compared with, and any allowed setup can be turned into any other a choice at a time. So if the
-// two ends of that chain answer a call differently, two neighbors in it do.
+// The lemmas behind survey.stet's claims.
 part of survey
+
+// What `record` does to a section's findings
+
+// The findings have the shortest of the earlier examples and the pair's, and no others.
+spec fn is_merge(
+  findings: Findings,
+  earlier: Findings,
+  pair: SetupPair,
+  examples: [Example],
+) -> Bool {
+  (every disagreement, was in earlier {
+    has_within(findings, disagreement, was.example.steps.size)
+  })
+    and (every example in examples {
+      has_within(findings, example.disagreement, example.steps.size)
+    })
+    and (every disagreement, finding in findings {
+      (earlier.get(disagreement) is some(was)
+          and was.pair == finding.pair
+          and was.example == finding.example)
+        or (finding.pair == pair
+          and examples.has(finding.example)
+          and finding.example.disagreement == disagreement)
+    })
+}
+
+// Each finding keeps the rules that it was seen with, and the examples' are seen with the setup's.
+spec fn keeps_rules(
+  findings: Findings,
+  earlier: Findings,
+  setup: Setup,
+  examples: [Example],
+) -> Bool {
+  (every disagreement, was in earlier {
+    findings.get(disagreement) is some(finding)
+      and every rule in was.seen_with { finding.seen_with.has(rule) }
+  }) and every example in examples { is_seen_with(findings, example.disagreement, setup) }
+}
+
+// Why no rule is left out
+
+proof fn rules_are_seen(survey: Survey, at: Size, pair: SetupPair, calls: List<Call>) {
+  require calls.size <= 1 << 48, at < survey.sections.size
+  require survey.draft.has_pair(survey.sections[at].rule_pair, pair)
+  require can_be_found(Pair.blank(pair.left, pair.right, survey.capacity), survey.alphabet, calls)
+  claim every disagreement, finding in survey.sections[at].findings {
+    if shown(Pair.blank(pair.left, pair.right, survey.capacity), calls) == disagreement
+        and calls.size <= finding.example.steps.size
+        and survey.sections[at].can_tell_rules(finding) {
+      is_seen_with(survey.sections[at].findings, disagreement, pair.left)
+    }
+  }
+
+  section = survey.sections[at]
+  prove every _, finding in section.findings {
+    if section.can_tell_rules(finding) {
+      finding.example.steps.size <= (section.cut_depth else survey.max_depth)
+    }
+  }
+}
+
+proof fn seen_rules_are_named(survey: Survey, section: Section, setup: Setup) {
+  require survey.draft.allows_setup(setup)
+  claim every disagreement, finding in section.findings {
+    if is_seen_with(section.findings, disagreement, setup) {
+      every named in finding.seen_only_with(section.rule_pair, survey.draft) {
+        named.rules.has(named.choice.rule_in(setup))
+      }
+    }
+  }
+
+  prove every choice: Choice {
+    Choice.all.has(choice)
+      and choice.rule_in(setup).choice() == choice
+      and survey.draft.allows(choice.rule_in(setup))
+  }
+
+  prove every disagreement, finding in section.findings {
+    if is_seen_with(section.findings, disagreement, setup) {
+      every choice: Choice { finding.seen_with.has(choice.rule_in(setup)) }
+    }
+  }
+}
+
+// Why pairs that differ in one choice are enough
+//
+// A volume's answers don't depend on what it's compared with, and any allowed setup can be turned
+// into any other a choice at a time. So if the two ends of that chain answer a call differently,
+// two neighbors in it do.
 
 // The result is optional for the reason that sequence.stet gives.
 fn performed(before: Volume, call: Call) -> (Volume, Answer)? {
