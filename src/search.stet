@@ -7,8 +7,8 @@ import ./disagreement { Disagreement, Example }
 import ./graph { Graph, Move, extends_twice, stays_expanded }
 import ./pair { Pair }
 import ./sequence {
-  can_be_found, is_over, reached_reduced, reduced, search_sees_it, shown, shown_reduced,
-  stays_faithful,
+  can_be_found, fits_in_list, is_over, reached_reduced, reduced, search_sees_it, shown,
+  shown_reduced, stays_faithful,
 }
 
 pub type Depth = Int where it >= 1

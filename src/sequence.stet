@@ -97,6 +97,10 @@ pub proof fn search_sees_it(blank: Pair, start: Pair, calls: [Call]) {
   if calls.size > 0 { search_sees_it(blank, start, calls[..calls.size - 1]) }
 }
 
+// A list has room for 2^48 items, but a proof's lists have no limit. So a lemma has to require this
+// before it can use a claim about every list of calls. It rules out nothing that could be run.
+pub spec fn fits_in_list(calls: [Call]) -> Bool { calls.size <= 1 << 48 }
+
 pub spec fn is_over(alphabet: [Call], calls: [Call]) -> Bool {
   every call in calls { alphabet.has(call) }
 }

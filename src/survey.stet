@@ -13,7 +13,7 @@ import ./file_system { Capacity }
 import ./options { Setup }
 import ./pair { Pair }
 import ./search { Depth, Search, StateLimit, no_limit }
-import ./sequence { can_be_found, is_over, reached, shown, stays_faithful }
+import ./sequence { can_be_found, fits_in_list, is_over, reached, shown, stays_faithful }
 import ./volume { Volume }
 
 pub data Finding {
@@ -217,7 +217,7 @@ pub fn Finding.seen_only_with(self, rule_pair: RulePair, draft: Draft) -> List<S
 
 // Wherever a limit stopped the searches, no pair shows a listed disagreement in fewer calls.
 pub proof fn examples_are_shortest(survey: Survey, at: Size, pair: SetupPair, calls: List<Call>) {
-  require calls.size <= 1 << 48, at < survey.sections.size
+  require fits_in_list(calls), at < survey.sections.size
   require survey.draft.has_pair(survey.sections[at].rule_pair, pair)
   require can_be_found(Pair.blank(pair.left, pair.right, survey.capacity), survey.alphabet, calls)
   claim every disagreement, finding in survey.sections[at].findings {
@@ -230,7 +230,7 @@ pub proof fn examples_are_shortest(survey: Survey, at: Size, pair: SetupPair, ca
 // Where a section can tell an example's rules, it names those of each pair that shows the
 // disagreement in as few calls.
 pub proof fn no_rule_is_left_out(survey: Survey, at: Size, pair: SetupPair, calls: List<Call>) {
-  require calls.size <= 1 << 48, at < survey.sections.size
+  require fits_in_list(calls), at < survey.sections.size
   require survey.draft.has_pair(survey.sections[at].rule_pair, pair)
   require can_be_found(Pair.blank(pair.left, pair.right, survey.capacity), survey.alphabet, calls)
   claim every disagreement, finding in survey.sections[at].findings {
@@ -249,7 +249,7 @@ pub proof fn no_rule_is_left_out(survey: Survey, at: Size, pair: SetupPair, call
 
 // However many choices two allowed setups differ in, they can't disagree sooner than an example.
 pub proof fn nothing_is_hidden(survey: Survey, left: Setup, right: Setup, calls: List<Call>) {
-  require calls.size <= 1 << 48, survey.extends_to(calls)
+  require fits_in_list(calls), survey.extends_to(calls)
   require survey.draft.allows_setup(left), survey.draft.allows_setup(right)
   require shown(Pair.blank(left, right, survey.capacity), calls) is not none
   claim survey.lists_within(calls.size)

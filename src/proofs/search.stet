@@ -14,7 +14,7 @@ spec fn Search.accounts_for(self, calls: [Call]) -> Bool {
 }
 
 proof fn accounts_for_all(search: Search, calls: List<Call>) {
-  require calls.size <= 1 << 48
+  require fits_in_list(calls)
   claim search.accounts_for(calls)
 
   if not search.can_show(calls) { return }
@@ -93,7 +93,7 @@ proof fn stays_covered(
 }
 
 proof fn covers_one(graph: Graph, alphabet: [Call], depth: Int, expanded: Int, calls: List<Call>) {
-  require covers(graph, alphabet, depth, expanded), is_over(alphabet, calls), calls.size <= 1 << 48
+  require covers(graph, alphabet, depth, expanded), is_over(alphabet, calls), fits_in_list(calls)
   claim calls.size >= depth or has_state_of(graph, calls, expanded)
   claim calls.size > depth or has_disagreement_of(graph, calls)
 }

@@ -42,7 +42,7 @@ spec fn keeps_rules(
 // Why no rule is left out
 
 proof fn rules_are_seen(survey: Survey, at: Size, pair: SetupPair, calls: List<Call>) {
-  require calls.size <= 1 << 48, at < survey.sections.size
+  require fits_in_list(calls), at < survey.sections.size
   require survey.draft.has_pair(survey.sections[at].rule_pair, pair)
   require can_be_found(Pair.blank(pair.left, pair.right, survey.capacity), survey.alphabet, calls)
   claim every disagreement, finding in survey.sections[at].findings {
@@ -134,7 +134,7 @@ proof fn agrees_unless_listed(
 ) {
   require section.covers(blank, alphabet, depth),
     calls.size <= (section.cut_depth else depth) or section.is_exhausted
-  require calls.size <= 1 << 48, is_over(alphabet, calls), stays_faithful(blank, calls)
+  require fits_in_list(calls), is_over(alphabet, calls), stays_faithful(blank, calls)
   claim section.lists_within(calls.size) or reached(blank, calls) is not none
 
   if calls.size > 0 {
@@ -143,7 +143,7 @@ proof fn agrees_unless_listed(
 }
 
 proof fn pair_ends_alike(survey: Survey, rule_pair: RulePair, pair: SetupPair, calls: List<Call>) {
-  require calls.size <= 1 << 48, survey.extends_to(calls), not survey.lists_within(calls.size)
+  require fits_in_list(calls), survey.extends_to(calls), not survey.lists_within(calls.size)
   require survey.draft.rule_pairs().has(rule_pair), survey.draft.has_pair(rule_pair, pair)
   claim ends_alike(Pair.blank(pair.left, pair.right, survey.capacity), calls)
 
@@ -155,7 +155,7 @@ proof fn pair_ends_alike(survey: Survey, rule_pair: RulePair, pair: SetupPair, c
 }
 
 proof fn neighbors_end_alike(survey: Survey, setup: Setup, rule: Rule, calls: List<Call>) {
-  require calls.size <= 1 << 48, survey.extends_to(calls), not survey.lists_within(calls.size)
+  require fits_in_list(calls), survey.extends_to(calls), not survey.lists_within(calls.size)
   require survey.draft.allows_setup(setup), survey.draft.allows(rule)
   claim survey.draft.allows_setup(rule.applied_to(setup))
   claim ends_alike(Pair.blank(setup, rule.applied_to(setup), survey.capacity), calls)
@@ -171,7 +171,7 @@ proof fn neighbors_end_alike(survey: Survey, setup: Setup, rule: Rule, calls: Li
 }
 
 proof fn all_end_alike(survey: Survey, left: Setup, right: Setup, calls: List<Call>) {
-  require calls.size <= 1 << 48, survey.extends_to(calls), not survey.lists_within(calls.size)
+  require fits_in_list(calls), survey.extends_to(calls), not survey.lists_within(calls.size)
   require survey.draft.allows_setup(left), survey.draft.allows_setup(right)
   claim ends_alike(Pair.blank(left, right, survey.capacity), calls)
 
