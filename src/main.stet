@@ -94,7 +94,7 @@ fn run(arguments: Arguments) -> Text {
       and (if asked.max_states is some(limit) {
         survey.max_states == limit
       } else {
-        not survey.is_cut_short()
+        not survey.extent().is_cut_short()
       })
   }
 

@@ -38,12 +38,12 @@ pub fn survey_report(scope: Scope, survey: Survey) -> Text {
   proved require survey.capacity == scope.capacity
   proved require survey.alphabet == calls_over(scope.name_count, scope.verbs)
   claim result.contains(survey_depth_line(survey))
-  claim if survey.is_cut_short() {
+  claim if survey.extent().is_cut_short() {
     result.contains("Limit:  Cut short by --max-states {survey.max_states}.\n")
   }
 
   allowed = spaced(Choice.all.map(choice => survey.draft.allowed(choice)))
-  limit = limit_line(survey.is_cut_short(), survey.max_states)
+  limit = limit_line(survey.extent().is_cut_short(), survey.max_states)
   found = found_line(survey.sections.sum(section => section.findings.size))
   var sections = ""
   for index, section in survey.sections { sections.add(section_lines(index + 1, section, survey)) }
@@ -78,15 +78,15 @@ fn depth_line(search: Search) -> Text {
 }
 
 fn survey_depth_line(survey: Survey) -> Text {
-  claim result.starts_with("Depth:  {survey.depth()},")
-  claim result.ends_with("longer sequences show nothing more.\n") == survey.is_exhausted()
+  claim result.starts_with("Depth:  {survey.extent().depth()},")
+  claim result.ends_with("longer sequences show nothing more.\n") == survey.extent().is_exhausted
 
   pairs = survey.pair_count().with_noun("pair", "pairs")
-  beyond = beyond_depth(survey.is_exhausted(), survey.has_tried_longer())
+  beyond = beyond_depth(survey.extent().is_exhausted, survey.extent().has_tried_longer())
 
   // The last few letters are enough to tell that sentence from the others.
-  prove beyond.ends_with("re.") == survey.is_exhausted()
-  "Depth:  {survey.depth()}, over {pairs}. {beyond}\n"
+  prove beyond.ends_with("re.") == survey.extent().is_exhausted
+  "Depth:  {survey.extent().depth()}, over {pairs}. {beyond}\n"
 }
 
 table beyond_depth(is_exhausted: Bool, has_tried_longer: Bool) -> Str {

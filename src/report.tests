@@ -116,7 +116,7 @@ test "a survey's Depth line says what any of its searches tried, whatever the li
       searched(Pair.blank(pair.left, pair.right, capacity), alphabet, 5, max_states)
     })
 
-    expect survey_depth_line(survey).ends_with(true_ending(searches, survey.depth()))
+    expect survey_depth_line(survey).ends_with(true_ending(searches, survey.extent().depth()))
   }
 }
 

@@ -9,6 +9,7 @@ import ./call { Call }
 import ./choice { Choice, Rule, Selection }
 import ./disagreement { Disagreement, Example }
 import ./draft { Draft, RulePair, SetupPair }
+import ./extent { Extent }
 import ./file_system { Capacity }
 import ./options { Setup }
 import ./pair { Pair }
@@ -29,10 +30,7 @@ pub data Section {
   rule_pair: RulePair,
   findings: Findings = Map(),
   pair_count: Size = 0,
-  depth: Size = 0,            // the greatest of any pair's search
-  longest_tried: Size = 0,    // the most calls in a sequence that any pair's search tried
-  is_exhausted: Bool = true,  // whether every pair's search was
-  cut_depth: Size? = none,    // the least depth of any pair's search that was cut short
+  extent: Extent = Extent {},  // how far the pairs' searches went
 }
 
 pub type Survey {
@@ -49,17 +47,17 @@ pub type Survey {
   claim every section in @sections {
     every disagreement, finding in section.findings {
       @draft.has_pair(section.rule_pair, finding.pair)
-        and finding.shows(disagreement, @capacity, @alphabet, section.longest())
+        and finding.shows(disagreement, @capacity, @alphabet, section.extent.max_example_size())
     }
   }
 
   // No two such setups show a disagreement that the section lacks, or show one in fewer calls.
   claim every section in @sections { section.covers_all(@draft, @capacity, @alphabet, @max_depth) }
 
-  claim every section in @sections { section.reaches(@max_depth) }
+  claim every section in @sections { section.extent.reaches(@max_depth) }
 
   // Only a limit cuts a search short.
-  claim @max_states < no_limit or every section in @sections { section.cut_depth is none }
+  claim @max_states < no_limit or every section in @sections { not section.extent.is_cut_short() }
 
 pub fn Survey.run(
   draft: Draft,
@@ -90,26 +88,21 @@ pub fn Survey.run(
 }
 
 pub fn Survey.pair_count(self) -> Int { @sections.sum(section => section.pair_count) }
-pub fn Survey.is_exhausted(self) -> Bool { @sections.all(section => section.is_exhausted) }
-pub fn Survey.is_cut_short(self) -> Bool { @sections.any(section => section.cut_depth is not none) }
 
-// Every pair has been searched to this depth, or else to its end.
-pub fn Survey.depth(self) -> Size {
-  claim result == @max_depth or (result < @max_depth and (@is_exhausted() or @is_cut_short()))
-  claim every section in @sections { result <= (section.cut_depth else @max_depth) }
-  claim if @is_cut_short() {
-    any section in @sections { section.cut_depth == result }
-  } else {
-    every section in @sections { section.depth <= result }
+// Returns how far all of its searches went, between them.
+pub fn Survey.extent(self) -> Extent {
+  claim result.depth() == @max_depth
+    or (result.depth() < @max_depth and (result.is_exhausted or result.is_cut_short()))
+  claim is_extent_of(result, @sections, @max_depth)
+
+  var extent = Extent {}
+  for at, section in @sections {
+    invariant extent.reaches(@max_depth) and is_extent_of(extent, @sections[..at], @max_depth)
+
+    extent.add(section.extent)
   }
 
-  deepest = @sections.map(section => section.depth).max() else 0
-  @sections.filter_map(section => section.cut_depth).min() else deepest
-}
-
-// Returns whether any pair's search tried a sequence that's longer than the survey's depth.
-pub fn Survey.has_tried_longer(self) -> Bool {
-  @sections.any(section => section.longest_tried > @depth())
+  extent
 }
 
 // A search already uses every core, so the pairs take turns, and only one has its states in memory.
@@ -123,11 +116,12 @@ fn Section.run(
 ) -> Section {
   // Each pair's search has the whole limit to itself.
   claim before Search.run(max_states: limit) { limit == max_states }
-  claim max_states < no_limit or result.cut_depth is none
+  claim max_states < no_limit or not result.extent.is_cut_short()
 
-  claim result.rule_pair == rule_pair and result.reaches(max_depth)
+  claim result.rule_pair == rule_pair and result.extent.reaches(max_depth)
   claim every disagreement, finding in result.findings {
-    pairs.has(finding.pair) and finding.shows(disagreement, capacity, alphabet, result.longest())
+    pairs.has(finding.pair)
+      and finding.shows(disagreement, capacity, alphabet, result.extent.max_example_size())
   }
 
   claim every pair in pairs {
@@ -136,41 +130,26 @@ fn Section.run(
 
   var section = Section { rule_pair, pair_count: pairs.size }
   for at, pair in pairs {
-    invariant section.rule_pair == rule_pair and section.reaches(max_depth)
-    invariant max_states < no_limit or section.cut_depth is none
-    invariant every disagreement, finding in section.findings {
-      pairs.has(finding.pair)
-        and finding.shows(
-          disagreement,
-          capacity,
-          alphabet,
-          if section.cut_depth is none { section.depth } else { max_depth },
-        )
-    }
-
+    invariant section.rule_pair == rule_pair and section.extent.reaches(max_depth)
+    invariant max_states < no_limit or not section.extent.is_cut_short()
+    invariant section.is_drawn_from(pairs, capacity, alphabet, max_depth)
     invariant every done in pairs[..at] {
       section.covers(Pair.blank(done.left, done.right, capacity), alphabet, max_depth)
     }
 
     blank = Pair.blank(pair.left, pair.right, capacity)
     search = Search.run(blank, alphabet, max_depth, _ => {}, max_states)
-    section.depth = max(section.depth, search.depth)
-    section.longest_tried = max(section.longest_tried, search.longest_tried)
-    section.is_exhausted = section.is_exhausted and search.is_exhausted()
-    if search.is_cut_short() {
-      section.cut_depth = min(section.cut_depth else search.depth, search.depth)
-    }
-
+    section.extent.add(Extent.of(search))
     record(edit section.findings, pair, search.examples())
   }
 
-  // A pair that stopped at this depth may show any disagreement with one more call, so an example
-  // that's longer than that may not be a shortest one.
-  if section.cut_depth is some(depth) {
-    section.findings.retain((_, finding) => finding.example.steps.size <= depth + 1)
-  }
-
+  section.keep_known_shortest()
   section
+}
+
+// An example is only known to be a shortest one if every pair has tried every shorter sequence.
+fn Section.keep_known_shortest(edit self) {
+  @findings.retain((_, finding) => not @extent.is_cut_before(finding.example.steps.size - 1))
 }
 
 // Of two equally short examples, the one that's recorded first stays.
@@ -194,8 +173,7 @@ fn record(edit findings: Findings, pair: SetupPair, examples: [Example]) {
 // Returns whether every pair has tried every sequence that's as long as the finding's example. If
 // not, a pair that would have shown its disagreement may have been cut short first.
 pub fn Section.can_tell_rules(self, finding: Finding) -> Bool {
-  depth = @cut_depth else return true
-  finding.example.steps.size <= depth
+  not @extent.is_cut_before(finding.example.steps.size)
 }
 
 // Returns the rules that a finding was seen with, for each other choice that allows more.
@@ -273,18 +251,12 @@ spec fn Finding.shows(
     and @example.is_reproduced_from(Pair.blank(@pair.left, @pair.right, capacity))
 }
 
-// The most calls that an example may have.
-spec fn Section.longest(self) -> Int {
-  if @cut_depth is some(cut) { cut + 1 } else { @depth }
-}
-
 // Whatever a sequence shows on these volumes, the section has an example of it that's no longer,
 // and has seen it with their rules. If a search was cut short, that only goes for sequences within
 // its depth.
 spec fn Section.covers(self, blank: Pair, alphabet: [Call], depth: Int) -> Bool {
   every calls: List<Call> {
-    if can_be_found(blank, alphabet, calls)
-        and (calls.size <= (@cut_depth else depth) or @is_exhausted) {
+    if can_be_found(blank, alphabet, calls) and @extent.includes(calls.size, depth) {
       shown(blank, calls) is some(disagreement)
         and has_within(@findings, disagreement, calls.size)
         and is_seen_with(@findings, disagreement, blank.left.setup())
@@ -315,19 +287,22 @@ spec fn is_seen_with(findings: Findings, disagreement: Disagreement, setup: Setu
     and every choice in Choice.all { finding.seen_with.has(choice.rule_in(setup)) }
 }
 
-// It only stopped short of this depth if there was nothing left to try, or a search was cut short.
-spec fn Section.reaches(self, depth: Int) -> Bool {
-  if @cut_depth is some(cut) {
-    cut < depth and @depth <= depth and not @is_exhausted
-  } else {
-    @depth == depth or (@depth < depth and @is_exhausted)
-  }
+// The extent sums up the sections'. Its depth is the least cut, or else no section's is greater.
+spec fn is_extent_of(extent: Extent, sections: [Section], asked: Int) -> Bool {
+  extent.is_exhausted == (every section in sections { section.extent.is_exhausted })
+    and extent.is_cut_short() == (any section in sections { section.extent.is_cut_short() })
+    and (every section in sections { extent.depth() <= (section.extent.cut_depth else asked) })
+    and if extent.is_cut_short() {
+      any section in sections { section.extent.cut_depth == extent.depth() }
+    } else {
+      every section in sections { section.extent.deepest <= extent.depth() }
+    }
 }
 
 // The calls are within the survey's scope, and the canonical form is faithful along them.
 spec fn Survey.extends_to(self, calls: [Call]) -> Bool {
   is_over(@alphabet, calls)
-    and (calls.size <= @depth() or @is_exhausted())
+    and (calls.size <= @extent().depth() or @extent().is_exhausted)
     and every pair: SetupPair {
       stays_faithful(Pair.blank(pair.left, pair.right, @capacity), calls)
     }

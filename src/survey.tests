@@ -122,9 +122,10 @@ fn expect_as_searches(
 
   expect survey.sections.size == section_count and survey.pair_count() == searches.size
   cut_depths = searches.filter(search => search.is_cut_short()).map(search => search.depth)
-  expect survey.is_cut_short() == (cut_depths.size > 0)
-  expect survey.depth() == (cut_depths.min() else searches.map(search => search.depth).max() else 0)
-  expect survey.is_exhausted() == searches.all(search => search.is_exhausted())
+  extent = survey.extent()
+  expect extent.is_cut_short() == (cut_depths.size > 0)
+  expect extent.depth() == (cut_depths.min() else searches.map(search => search.depth).max() else 0)
+  expect extent.is_exhausted == searches.all(search => search.is_exhausted())
 }
 
 test "a survey sums up the searches of its pairs" (
@@ -170,7 +171,7 @@ test "a limit never makes a survey list a longer example, or miss one within its
       })
 
       expect shortest.all((disagreement, finding) => {
-        section.findings.has(disagreement) or finding.example.steps.size > survey.depth()
+        section.findings.has(disagreement) or finding.example.steps.size > survey.extent().depth()
       })
     }
   }

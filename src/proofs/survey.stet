@@ -1,7 +1,22 @@
 // The lemmas behind survey.stet's claims.
 part of survey
 
-// What `record` does to a section's findings
+// What holds of a section's findings while they're gathered
+
+// Each example is from one of the pairs. Those that are too long for a cut haven't been dropped
+// yet.
+spec fn Section.is_drawn_from(
+  self,
+  pairs: [SetupPair],
+  capacity: Capacity,
+  alphabet: [Call],
+  max_depth: Int,
+) -> Bool {
+  max_size = if @extent.is_cut_short() { max_depth } else { @extent.deepest }
+  every disagreement, finding in @findings {
+    pairs.has(finding.pair) and finding.shows(disagreement, capacity, alphabet, max_size)
+  }
+}
 
 // The findings have the shortest of the earlier examples and the pair's, and no others.
 spec fn is_merge(
@@ -56,7 +71,7 @@ proof fn rules_are_seen(survey: Survey, at: Size, pair: SetupPair, calls: List<C
   section = survey.sections[at]
   prove every _, finding in section.findings {
     if section.can_tell_rules(finding) {
-      finding.example.steps.size <= (section.cut_depth else survey.max_depth)
+      section.extent.includes(finding.example.steps.size, survey.max_depth)
     }
   }
 }
@@ -132,8 +147,7 @@ proof fn agrees_unless_listed(
   depth: Int,
   calls: List<Call>,
 ) {
-  require section.covers(blank, alphabet, depth),
-    calls.size <= (section.cut_depth else depth) or section.is_exhausted
+  require section.covers(blank, alphabet, depth), section.extent.includes(calls.size, depth)
   require fits_in_list(calls), is_over(alphabet, calls), stays_faithful(blank, calls)
   claim section.lists_within(calls.size) or reached(blank, calls) is not none
 
