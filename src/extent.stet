@@ -16,6 +16,8 @@ pub data Extent {
 }
 
 pub fn Extent.of(search: Search) -> Extent {
+  claim result.depth() == search.depth and result.is_exhausted == search.is_exhausted()
+
   Extent {
     deepest: search.depth,
     longest_tried: search.longest_tried,

@@ -5,6 +5,7 @@ import ./choice { Choice, Selection }
 import ./disagreement { Disagreement, Example, Outcome }
 import ./disk { block_size }
 import ./draft { Draft, SetupPair }
+import ./extent { Extent }
 import ./file_system { Capacity }
 import ./options { Setup }
 import ./pair { Pair, Step }
@@ -22,37 +23,49 @@ pub fn search_report(left: Setup, right: Setup, scope: Scope, search: Search) ->
   proved require search.blank == Pair.blank(left, right, scope.capacity)
   proved require search.alphabet == calls_over(scope.name_count, scope.verbs)
   claim result.contains("Depth:  {search.depth},")
-  claim result.contains(depth_line(search))
+  claim result.contains(depth_line(Extent.of(search), search_work(search)))
   claim if search.is_cut_short() {
     result.contains("Limit:  Cut short by --max-states {search.max_states}.\n")
   }
 
   examples = search.examples()
-  searched = sides_lines(left, right) + scope_lines(scope)
-  limit = limit_line(search.is_cut_short(), search.max_states)
+  header =
+    shared_header(scope, Extent.of(search), search_work(search), search.max_states, examples.size)
   by_topic = examples.group_by(example => Topic.of(example, left, right, scope.capacity))
-  "{searched}{depth_line(search)}{limit}{found_line(examples.size)}{topics_lines(by_topic)}"
+  "{sides_lines(left, right)}{header}{topics_lines(by_topic)}"
 }
 
 pub fn survey_report(scope: Scope, survey: Survey) -> Text {
   proved require survey.capacity == scope.capacity
   proved require survey.alphabet == calls_over(scope.name_count, scope.verbs)
-  claim result.contains(survey_depth_line(survey))
+  claim result.contains(depth_line(survey.extent(), survey_work(survey)))
   claim if survey.extent().is_cut_short() {
     result.contains("Limit:  Cut short by --max-states {survey.max_states}.\n")
   }
 
-  allowed = spaced(Choice.all.map(choice => survey.draft.allowed(choice)))
-  limit = limit_line(survey.extent().is_cut_short(), survey.max_states)
-  found = found_line(survey.sections.sum(section => section.findings.size))
-  var sections = ""
-  for index, section in survey.sections { sections.add(section_lines(index + 1, section, survey)) }
-  "Allow:  {allowed}\n{scope_lines(scope)}{survey_depth_line(survey)}{limit}{found}{sections}"
+  found = survey.sections.sum(section => section.findings.size)
+  header = shared_header(scope, survey.extent(), survey_work(survey), survey.max_states, found)
+  var body = ""
+  for index, section in survey.sections { body.add(section_lines(index + 1, section, survey)) }
+  "{allow_line(survey.draft)}{header}{body}"
+}
+
+fn search_work(search: Search) -> Text { "through {search.expanded.with_noun("state", "states")}" }
+fn survey_work(survey: Survey) -> Text { "over {survey.pair_count().with_noun("pair", "pairs")}" }
+
+fn allow_line(draft: Draft) -> Text {
+  "Allow:  {spaced(Choice.all.map(choice => draft.allowed(choice)))}\n"
 }
 
 fn spaced(selections: [Selection]) -> Text { selections.map(each => "{each}").join(" ") }
 
 fn sides_lines(left: Setup, right: Setup) -> Text { "Left:   {left}\nRight:  {right}\n" }
+
+// Returns the lines that both kinds of report have, below those that say what was compared.
+fn shared_header(scope: Scope, extent: Extent, work: Str, max_states: Int, found: Int) -> Text {
+  limit = if extent.is_cut_short() { limit_line(max_states) } else { "" }
+  "{scope_lines(scope)}{depth_line(extent, work)}{limit}{found_line(found)}"
+}
 
 fn scope_lines(scope: Scope) -> Text {
   blocks = scope.capacity.blocks.with_noun("block", "blocks")
@@ -68,25 +81,16 @@ fn scope_lines(scope: Scope) -> Text {
 
 fn either(sizes: [ByteCount]) -> Text { sizes.map(size => "{size}").join(" or ") }
 
-fn depth_line(search: Search) -> Text {
-  claim result.starts_with("Depth:  {search.depth},")
-  claim result.ends_with("longer sequences show nothing more.\n") == search.is_exhausted()
+// `work` says how much was searched, as in "through 19 states".
+fn depth_line(extent: Extent, work: Str) -> Text {
+  claim result.starts_with("Depth:  {extent.depth()},")
+  claim result.ends_with("longer sequences show nothing more.\n") == extent.is_exhausted
 
-  states = search.expanded.with_noun("state", "states")
-  beyond = beyond_depth(search.is_exhausted(), search.longest_tried > search.depth)
-  "Depth:  {search.depth}, through {states}. {beyond}\n"
-}
-
-fn survey_depth_line(survey: Survey) -> Text {
-  claim result.starts_with("Depth:  {survey.extent().depth()},")
-  claim result.ends_with("longer sequences show nothing more.\n") == survey.extent().is_exhausted
-
-  pairs = survey.pair_count().with_noun("pair", "pairs")
-  beyond = beyond_depth(survey.extent().is_exhausted, survey.extent().has_tried_longer())
+  beyond = beyond_depth(extent.is_exhausted, extent.has_tried_longer())
 
   // The last few letters are enough to tell that sentence from the others.
-  prove beyond.ends_with("re.") == survey.extent().is_exhausted
-  "Depth:  {survey.extent().depth()}, over {pairs}. {beyond}\n"
+  prove beyond.ends_with("re.") == extent.is_exhausted
+  "Depth:  {extent.depth()}, {work}. {beyond}\n"
 }
 
 table beyond_depth(is_exhausted: Bool, has_tried_longer: Bool) -> Str {
@@ -95,9 +99,7 @@ table beyond_depth(is_exhausted: Bool, has_tried_longer: Bool) -> Str {
   false | false => "Longer sequences weren't tried."
 }
 
-fn limit_line(is_cut_short: Bool, max_states: Int) -> Text {
-  if is_cut_short { "Limit:  Cut short by --max-states {max_states}.\n" } else { "" }
-}
+fn limit_line(max_states: Int) -> Text { "Limit:  Cut short by --max-states {max_states}.\n" }
 
 fn found_line(count: Int) -> Text {
   "Found:  {count.with_noun("distinct disagreement", "distinct disagreements")}\n"

@@ -99,7 +99,8 @@ test "a search's Depth line says what was tried, whatever the limit" (
   blank = Pair.blank(left, right, capacity)
   for max_states in 1..=40 {
     search = searched(blank, calls_over(1, Verb.all), depth, max_states)
-    expect depth_line(search).ends_with(true_ending([search], search.depth))
+    line = depth_line(Extent.of(search), search_work(search))
+    expect line.ends_with(true_ending([search], search.depth))
   }
 }
 
@@ -116,7 +117,8 @@ test "a survey's Depth line says what any of its searches tried, whatever the li
       searched(Pair.blank(pair.left, pair.right, capacity), alphabet, 5, max_states)
     })
 
-    expect survey_depth_line(survey).ends_with(true_ending(searches, survey.extent().depth()))
+    line = depth_line(survey.extent(), survey_work(survey))
+    expect line.ends_with(true_ending(searches, survey.extent().depth()))
   }
 }
 
