@@ -60,76 +60,52 @@ DraftOptions is cli.Cli { allow as "--allow CHOICE=RULE,RULE" }
 
 type Calls = List<Call> where it.size > 0
 
+// What the command line asks of each search, whether there's one or a survey of them.
+data Plan { scope: Scope, max_depth: Depth, max_states: StateLimit }
+
 fn run(arguments: Arguments) -> Text {
-  // A report is of the search that was asked for.
-  claim before report.search_report(left, right, reported, search) {
-    arguments.command is :search(asked)
-      and left == (arguments.left else usual_left)
-      and right == (arguments.right else usual_right)
-      and search.blank.left.setup() == left
-      and search.blank.right.setup() == right
-      and reported.capacity.blocks == arguments.blocks
-      and reported.capacity.records == arguments.records
-      and reported.name_count == asked.names
-      and (every verb in Verb.all { reported.verbs.has(verb) != asked.without.has(verb) })
-      and search.reaches(asked.depth)
-      and (if asked.max_states is some(limit) {
-        search.max_states == limit and search.expanded <= limit
-      } else {
-        not search.is_cut_short()
-      })
-  }
-
+  // What's printed is a report of the search or the survey that was asked for.
   claim if arguments.command is :search(_) { report.search_report returned result }
-
-  // The same goes for a survey.
-  claim before report.survey_report(reported, survey) {
-    arguments.command is :survey(draft, asked)
-      and survey.draft.selections == draft.allow
-      and reported.capacity.blocks == arguments.blocks
-      and reported.capacity.records == arguments.records
-      and reported.name_count == asked.names
-      and (every verb in Verb.all { reported.verbs.has(verb) != asked.without.has(verb) })
-      and survey.max_depth == asked.depth
-      and (if asked.max_states is some(limit) {
-        survey.max_states == limit
-      } else {
-        not survey.extent().is_cut_short()
-      })
-  }
-
   claim if arguments.command is :survey(_, _) { report.survey_report returned result }
+  claim before report.survey_report(scope, survey) { arguments.asks_for_survey(scope, survey) }
+  claim before report.search_report(left, right, scope, search) {
+    arguments.asks_for_search(left, right, scope, search)
+  }
 
   (left, right) = (arguments.left else usual_left, arguments.right else usual_right)
   capacity = Capacity { blocks: arguments.blocks, records: arguments.records }
-  blank = Pair.blank(left, right, capacity)
   match arguments.command {
-    :replay(calls) => blank.transcript(calls).map(step => report.step_line(step)).join("")
-    :search(options) => {
-      scope = scope_of(capacity, options)
-      alphabet = calls_over(scope.name_count, scope.verbs)
-      search =
-        Search.run(blank, alphabet, options.depth, show_progress, options.max_states else no_limit)
-      report.search_report(left, right, scope, search)
-    }
-    :survey(draft, options) => {
-      scope = scope_of(capacity, options)
-      alphabet = calls_over(scope.name_count, scope.verbs)
-      survey = Survey.run(
-        Draft { selections: draft.allow },
-        capacity,
-        alphabet,
-        options.depth,
-        options.max_states else no_limit,
-      )
-      report.survey_report(scope, survey)
-    }
+    :search(options) => run_search(left, right, Plan.of(capacity, options))
+    :survey(draft, options) =>
+      run_survey(Draft { selections: draft.allow }, Plan.of(capacity, options))
+    :replay(calls) => run_replay(Pair.blank(left, right, capacity), calls)
   }
 }
 
-fn scope_of(capacity: Capacity, options: SearchOptions) -> Scope {
+fn Plan.of(capacity: Capacity, options: SearchOptions) -> Plan {
   verbs = Verb.all.filter(verb => not options.without.has(verb))
-  Scope { capacity, name_count: options.names, verbs }
+  Plan {
+    scope: Scope { capacity, name_count: options.names, verbs },
+    max_depth: options.depth,
+    max_states: options.max_states else no_limit,
+  }
+}
+
+fn Plan.alphabet(self) -> List<Call> { calls_over(@scope.name_count, @scope.verbs) }
+
+fn run_search(left: Setup, right: Setup, plan: Plan) -> Text {
+  blank = Pair.blank(left, right, plan.scope.capacity)
+  search = Search.run(blank, plan.alphabet(), plan.max_depth, show_progress, plan.max_states)
+  report.search_report(left, right, plan.scope, search)
+}
+
+fn run_survey(draft: Draft, plan: Plan) -> Text {
+  survey = Survey.run(draft, plan.scope.capacity, plan.alphabet(), plan.max_depth, plan.max_states)
+  report.survey_report(plan.scope, survey)
+}
+
+fn run_replay(blank: Pair, calls: [Call]) -> Text {
+  blank.transcript(calls).map(step => report.step_line(step)).join("")
 }
 
 // Each depth can take several times as long as the last, so someone who's watching sees how it
@@ -152,4 +128,46 @@ fn main() -> u8 {
   }
 
   print(run(arguments))
+}
+
+// The terms that the claims use
+
+spec fn Arguments.asks_for_search(
+  self,
+  left: Setup,
+  right: Setup,
+  scope: Scope,
+  search: Search,
+) -> Bool {
+  @command is :search(asked)
+    and left == (@left else usual_left)
+    and right == (@right else usual_right)
+    and search.blank.left.setup() == left
+    and search.blank.right.setup() == right
+    and @asks_for_scope(asked, scope)
+    and search.reaches(asked.depth)
+    and if asked.max_states is some(limit) {
+      search.max_states == limit and search.expanded <= limit
+    } else {
+      not search.is_cut_short()
+    }
+}
+
+spec fn Arguments.asks_for_survey(self, scope: Scope, survey: Survey) -> Bool {
+  @command is :survey(draft, asked)
+    and survey.draft.selections == draft.allow
+    and @asks_for_scope(asked, scope)
+    and survey.max_depth == asked.depth
+    and if asked.max_states is some(limit) {
+      survey.max_states == limit
+    } else {
+      not survey.extent().is_cut_short()
+    }
+}
+
+spec fn Arguments.asks_for_scope(self, asked: SearchOptions, scope: Scope) -> Bool {
+  scope.capacity.blocks == @blocks
+    and scope.capacity.records == @records
+    and scope.name_count == asked.names
+    and every verb in Verb.all { scope.verbs.has(verb) != asked.without.has(verb) }
 }
