@@ -23,17 +23,11 @@
 
 ### Commands
 - A run that's interrupted or runs out of memory prints no report.
-- `replay` goes on after a disagreement.
 - `--max-states`, like `--depth`, comes after the command, and is refused if it's 2^63 or more.
 - `survey` is refused, with the option's name, for an unknown choice or rule, an empty list, a choice
   given twice, a rule twice in one list, or any `--left` or `--right`, even one that gives the default.
-- If standard error is a terminal, a search prints a line there after each depth that it finishes. A
-  survey doesn't.
 
 ### Reports
-- A sequence ends at its first disagreement. So even a search that runs to its end leaves out the
-  link counts that differ after `create a`, `link a b`, `stat a`.
-- A search that runs out of states reports the depth at which it did, and not the one asked for.
 - Names, sizes and bytes don't make two disagreements different, and nor does whether a file is
   reached by its path or by its handle. If two causes end in the same disagreement, `search` shows
   only the shorter sequence.
