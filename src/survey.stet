@@ -96,11 +96,7 @@ pub fn Survey.extent(self) -> Extent {
   claim is_extent_of(result, @sections, @max_depth)
 
   var extent = Extent {}
-  for at, section in @sections {
-    invariant extent.reaches(@max_depth) and is_extent_of(extent, @sections[..at], @max_depth)
-
-    extent.add(section.extent)
-  }
+  for section in @sections { extent.add(section.extent) }
 
   extent
 }
