@@ -135,8 +135,11 @@ fn Section.run(
 
     blank = Pair.blank(pair.left, pair.right, capacity)
     search = Search.run(blank, alphabet, max_depth, _ => {}, max_states)
+    spec before = section
     section.extent.add(Extent.of(search))
     record(edit section.findings, pair, search.examples())
+    proof pairs_stay_covered(before, section, pairs[..at], capacity, alphabet, max_depth)
+    prove section.covers(blank, alphabet, max_depth)
   }
 
   section.keep_known_shortest()

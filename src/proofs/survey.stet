@@ -54,6 +54,32 @@ spec fn keeps_rules(
   }) and every example in examples { is_seen_with(findings, example.disagreement, setup) }
 }
 
+// Another search can only lower the cut, shorten examples and add rules.
+proof fn pairs_stay_covered(
+  earlier: Section,
+  later: Section,
+  pairs: [SetupPair],
+  capacity: Capacity,
+  alphabet: [Call],
+  depth: Int,
+) {
+  require (later.extent.cut_depth else depth) <= (earlier.extent.cut_depth else depth)
+  require earlier.extent.is_exhausted or not later.extent.is_exhausted
+  require every disagreement, was in earlier.findings {
+    later.findings.get(disagreement) is some(finding)
+      and finding.example.steps.size <= was.example.steps.size
+      and every rule in was.seen_with { finding.seen_with.has(rule) }
+  }
+
+  require every pair in pairs {
+    earlier.covers(Pair.blank(pair.left, pair.right, capacity), alphabet, depth)
+  }
+
+  claim every pair in pairs {
+    later.covers(Pair.blank(pair.left, pair.right, capacity), alphabet, depth)
+  }
+}
+
 // Why no rule is left out
 
 proof fn rules_are_seen(survey: Survey, at: Size, pair: SetupPair, calls: List<Call>) {
